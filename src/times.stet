@@ -1,0 +1,120 @@
+// Reads the times that the teams write, and prints times in Beijing time.
+//
+// glibc does the parsing and the calendar. What it gets wrong for us is handled here: strptime
+// refuses 24:00 but accepts the year "26", and timegm ignores offsets and moves 31 November into
+// December.
+import ./libc { Fields, Libc }
+
+// Seconds since 1970 in UTC.
+pub type Second = Int
+
+// Which end of a window a time is for. A date alone means all of that day, so the two differ.
+pub type Edge = start | end
+
+pub table TimeError | message: Str {
+  bad_date          | "doesn't begin with a date such as 2026-11-11"
+  bad_clock         | "doesn't have a time of day from 00:00 to 24:00"
+  bad_offset        | "ends with something other than an offset such as +08:00 or Z"
+  no_such_time      | "isn't on the calendar"
+}
+
+const minute = 60
+const hour = 60 * minute
+const day = 24 * hour
+const beijing_offset = 8 * hour
+const widest_offset = 14 * hour  // No time zone is further from UTC.
+
+const date_formats: [Str; 4] = ["%Y-%m-%d", "%Y/%m/%d", "%Y.%m.%d", "%Y年%m月%d日"]
+const clock_formats: [Str; 2] = ["%H:%M:%S", "%H:%M"]
+const digits = ascii_set("0123456789")
+const clock_characters = ascii_set("0123456789:")
+
+// Reads a date, then a time of day if there is one, and then an offset if there is one.
+pub fn parse(text: Str, edge: Edge) -> Second {
+  (midnight, after_date) = read_date(text.trim())
+  (clock, offset) = split_clock(after_date)
+  since_midnight = match (clock, edge) {
+    (some(written), _) => read_clock(written)
+    (none, :start) => 0
+    (none, :end) => day
+  }
+
+  midnight + since_midnight - read_offset(offset.trim())
+}
+
+// Returns the start of the date as if it were in UTC, and the text after it.
+fn read_date(text: Str) -> (Second, Str) {
+  if text.bytes.skip(0, digits) != 4 { fail TimeError.bad_date }
+  for format in date_formats {
+    scanned = Libc.strptime(text, format) else continue
+    rest = text[scanned.size..]
+
+    // strptime reads 2026-11-45 as the 4th, and leaves the 5. Only 日 ends a date by itself.
+    is_whole = rest.is_empty() or rest[0] is ' ' | 'T' or format.ends_with("日")
+    if not is_whole { fail TimeError.bad_date }
+    return (exact_seconds(scanned.fields), rest)
+  }
+
+  fail TimeError.bad_date
+}
+
+// Splits what follows a date into its time of day, if it has one, and the rest.
+fn split_clock(after_date: Str) -> (Str?, Str) {
+  rest = after_date.strip_prefix("T") else after_date.trim()
+  size = rest.bytes.skip(0, clock_characters)
+  if size == 0 { (none, after_date) } else { (rest[..size], rest[size..]) }
+}
+
+// Returns the seconds since midnight.
+fn read_clock(text: Str) -> Int {
+  if text == "24:00" or text == "24:00:00" { return day }
+
+  // strptime would read 20:3 as 20:03, though it's as likely to be 20:30 cut short.
+  (_, some(after_hour)) = text.cut(':') else fail TimeError.bad_clock
+  if after_hour.split(':').any(part => part.size != 2) { fail TimeError.bad_clock }
+
+  for format in clock_formats {
+    scanned = Libc.strptime(text, format) else continue
+    if scanned.size == text.size { return exact_seconds(scanned.fields) }
+  }
+
+  fail TimeError.bad_clock
+}
+
+// Returns the seconds east of UTC. Names such as CST are refused, since they mean several zones.
+fn read_offset(text: Str) -> Int {
+  if text.is_empty() { return beijing_offset }
+  if text == "Z" or text == "UTC" or text == "GMT" { return 0 }
+
+  signed = text.strip_prefix("UTC") else text.strip_prefix("GMT") else text
+  if signed.strip_prefix("+") is some(east) { return read_distance(east) }
+  -read_distance(signed.strip_prefix("-") else fail TimeError.bad_offset)
+}
+
+// Reads an offset without its sign, as in 8, 08, 0800 or 08:00.
+fn read_distance(text: Str) -> Int {
+  (hours_text, minutes_text) = match text.bytes.cut(':') {
+    (before, some(after)) => (before, after)
+    (whole, none) => if whole.size == 4 { (whole[..2], whole[2..]) } else { (whole, "00".bytes) }
+  }
+
+  if hours_text.size > 2 or minutes_text.size != 2 { fail TimeError.bad_offset }
+  hours = hours_text.parse_digits(10) else fail TimeError.bad_offset
+  minutes = minutes_text.parse_digits(10) else fail TimeError.bad_offset
+  distance = Int(hours) * hour + Int(minutes) * minute
+  if minutes >= 60 or distance > widest_offset { fail TimeError.bad_offset }
+  distance
+}
+
+// Calls timegm, and fails if it had to move the time, as for 31 November or a 60th second.
+fn exact_seconds(fields: Fields) -> Second {
+  seconds = Libc.timegm(fields)
+  if Libc.gmtime(seconds) != fields { fail TimeError.no_such_time }
+  seconds
+}
+
+pub fn beijing_text(second: Second) -> Text {
+  at = Libc.gmtime(second + beijing_offset) else panic("a time that was read has a year that fits")
+  date = "{at.year.zero_pad(4)}-{at.month.zero_pad(2)}-{at.day.zero_pad(2)}"
+  "{date} {at.hour.zero_pad(2)}:{at.minute.zero_pad(2)}:{at.second.zero_pad(2)}"
+}

@@ -1,0 +1,91 @@
+// These tests call the real glibc.
+import time
+
+fn as_start(text: Str) -> Text { beijing_text(parse(text, :start)) }
+fn as_end(text: Str) -> Text { beijing_text(parse(text, :end)) }
+
+test "a time with no offset is Beijing time" {
+  expect parse("1970-01-01 08:00", :start) == 0
+  expect parse("1970-01-01 07:59:59", :start) == -1
+}
+
+test "each team's way of writing a time is read" {
+  text = each(
+    "2026-11-01 09:30",
+    "2026-11-01T09:30:00",
+    " 2026/11/1  9:30 ",
+    "2026.11.01 09:30",
+    "2026年11月1日9:30",
+    "2026年11月01日 09:30:00",
+  )
+  expect as_start(text) == "2026-11-01 09:30:00" and as_end(text) == "2026-11-01 09:30:00"
+}
+
+test "24:00 is the next day's midnight" {
+  expect as_end("2026-11-11 24:00") == "2026-11-12 00:00:00"
+  expect as_start("2026-12-31 24:00:00") == "2027-01-01 00:00:00"
+  expect as_end("2028-02-28T24:00Z") == "2028-02-29 08:00:00"
+}
+
+test "a date alone covers all of that day" {
+  expect as_start("2026-11-11") == "2026-11-11 00:00:00"
+  expect as_end("2026-11-11") == "2026-11-12 00:00:00"
+  expect as_end("2026-11-11 +09:00") == "2026-11-11 23:00:00"
+  expect as_end("9999-12-31") == "10000-01-01 00:00:00"
+}
+
+test "a stated offset is applied" {
+  east = each("+09:00", " +0900", "+09", " UTC+9", " GMT+09:00")
+  expect as_start("2026-11-11 00:00{east}") == "2026-11-10 23:00:00"
+  expect as_start("2026-11-11 00:00{each("Z", " UTC", " GMT", "-00:00")}") == "2026-11-11 08:00:00"
+  expect as_start("2026-11-11 00:00-03:30") == "2026-11-11 11:30:00"
+}
+
+test "a time that glibc would move or misread is refused" {
+  expect parse(each("2026-11-31", "2026-02-29", "2026-11-11 23:59:60"), :end) fails :no_such_time
+}
+
+test "a malformed date is refused" {
+  text = each(
+    "",
+    "26-11-11",
+    "2026-13-01",
+    "2026-11-45",
+    "2026-11-45:00",
+    "11/11/2026",
+    "2026-11/11",
+    "2026-11-11-12",
+    "2026-11-11\0 20:00",
+  )
+  expect parse(text, :start) fails :bad_date
+}
+
+test "a malformed time of day is refused" {
+  clock = each("24:01", "24:00:01", "25:00", "20", "20:3", "20:75", "20:00:", "20:00:75", ":30")
+  expect parse("2026-11-11 {clock}", :start) fails :bad_clock
+}
+
+test "a malformed offset is refused" {
+  offset = each(" CST", " PM", "+", "+800", "+08:60", "+08:0", "-22:00", "+-8", ".500", "+八", "\0")
+  expect parse("2026-11-11 08:00{offset}", :start) fails :bad_offset
+}
+
+type OffsetMinutes = Int where -840 <= it <= 840
+
+test "glibc and Stet's own calendar agree" (
+  date: time.Date,
+  clock: time.TimeOfDay,
+  offset: OffsetMinutes,
+) {
+  sign = if offset < 0 { "-" } else { "+" }
+  text = "{date}T{clock.hour.zero_pad(2)}:{clock.minute.zero_pad(2)}:{clock.second.zero_pad(2)}"
+    + "{sign}{(offset.abs() / 60).zero_pad(2)}:{(offset.abs() % 60).zero_pad(2)}"
+  expected = date.start_of_day().seconds() + clock.ms_since_midnight() / 1000 - offset * 60
+  expect parse(text, each(Edge.all)) == expected
+}
+
+test "any ending after a date is read or refused, without a panic" (ending: Text) {
+  _ = parse("{each("2026-11-11", "2026年11月11日", "2026-11-11 20:00+")}{ending}", :end) catch _ {
+    0
+  }
+}
