@@ -1,0 +1,39 @@
+// A festival's products, sample baskets and promotions, once they've been read and checked.
+import ./discounts { Discount, Fen, Offer }
+import ./windows { Window }
+
+pub data Festival { products: List<Product>, baskets: List<Basket>, promotions: List<Promotion> }
+
+// Both prices are for one unit.
+pub data Product { id: Text, price: Fen, floor: Fen }
+
+pub type Quantity = Size where it >= 1
+pub data Line { product: Product, quantity: Quantity }
+pub data Basket { id: Text, lines: List<Line> }
+
+// The kinds are in the order in which they apply.
+pub type Kind = presale | flash | coupon
+
+pub data Promotion {
+  id: Text,
+  kind: Kind,
+  window: Window,
+  groups: List<Text>,
+  products: List<Text>?,  // None stands for every product.
+  min_spend: Fen,
+  discount: Discount,
+}
+
+pub fn Basket.list_prices(self) -> List<Fen> {
+  @lines.map(line => line.product.price * line.quantity)
+}
+
+pub fn Promotion.covers(self, product: Product) -> Bool {
+  if @products is some(ids) { ids.has(product.id) } else { true }
+}
+
+pub fn Promotion.offer_for(self, basket: Basket) -> Offer {
+  units: List<Size> =
+    basket.lines.map(line => if @covers(line.product) { line.quantity } else { 0 })
+  Offer { id: @id, groups: @groups, min_spend: @min_spend, discount: @discount, units }
+}

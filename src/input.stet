@@ -1,0 +1,151 @@
+// Reads the teams' JSON files into one Festival. A mistake is refused and never skipped, since a
+// promotion that's left out could hide a breach.
+import json { Json }
+import ./discounts { Discount, Fen }
+import ./festival { Basket, Festival, Kind, Line, Product, Promotion, Quantity }
+import ./times
+import ./windows { Window }
+
+pub data Source { name: Text, contents: List<u8> }
+pub data InputError { message: Text }
+
+type Name = Text where is_printable_name(it), "can't be blank or have control characters"
+type Yuan = Decimal(2) where it >= 0, "can't be negative"
+type PositiveYuan = Decimal(2) where it > 0, "must be above 0"
+type Percent = Decimal(2) where 0 <= it <= 100, "must be from 0 to 100"
+
+data FileJson is Json {
+  products: List<ProductJson> = [],
+  baskets: List<BasketJson> = [],
+  promotions: List<PromotionJson> = [],
+}
+
+data ProductJson { id: Name, price: Yuan, floor: Yuan }
+data BasketJson { id: Name, items: Map<Text, Quantity> }
+
+data PromotionJson {
+  id: Name,
+  kind: Kind,
+  starts: Text,
+  ends: Text,
+  groups: List<Name> = [],
+  products: List<Text>?,
+  min_spend: Yuan = 0,
+  discount: DiscountJson,
+}
+
+type DiscountJson =
+  | percent_off(Percent)
+  | off_each(Yuan)
+  | price_each(Yuan)
+  | off_total(Yuan)
+  | off_every(StepJson)
+
+data StepJson { spend: PositiveYuan, off: Yuan }
+
+fn is_printable_name(name: Str) -> Bool {
+  not name.is_blank() and not name.char_list().any(c => c.is_unsafe_to_print())
+}
+
+// A file may name a product from any other file, whether that comes before it or after.
+pub fn read(sources: [Source]) -> Festival {
+  files = sources.map(source => (source.name, decode(source)))
+  var festival = Festival { products: [], baskets: [], promotions: [] }
+  for (name, file) in files {
+    for entry in file.products {
+      at_entry(name, "product", entry.id, () => add_product(edit festival, entry))
+    }
+  }
+
+  for (name, file) in files {
+    for entry in file.baskets {
+      at_entry(name, "basket", entry.id, () => add_basket(edit festival, entry))
+    }
+
+    for entry in file.promotions {
+      at_entry(name, "promotion", entry.id, () => add_promotion(edit festival, entry))
+    }
+  }
+
+  // An all-clear here would most likely mean that a file was forgotten.
+  if festival.baskets.is_empty() { fail problem("none of the files has any baskets") }
+  if festival.promotions.is_empty() { fail problem("none of the files has any promotions") }
+  festival
+}
+
+fn problem(message: Str) -> InputError { InputError { message } }
+
+fn decode(source: Source) -> FileJson {
+  json.decode_strict<FileJson>(source.contents) catch e { fail problem("{source.name}: {e}") }
+}
+
+// Says which entry of which file a failure is about.
+fn at_entry(file_name: Str, noun: Str, id: Str, add: fn() fails InputError) {
+  add() catch e { fail problem("{file_name}: {noun} \"{id}\": {e.message}") }
+}
+
+fn add_product(edit festival: Festival, entry: ProductJson) {
+  if festival.products.any(other => other.id == entry.id) { fail problem("is listed twice") }
+  if entry.floor > entry.price { fail problem("its floor is above its price") }
+  festival.products.push(Product {
+    id: entry.id,
+    price: entry.price.units,
+    floor: entry.floor.units,
+  })
+}
+
+fn add_basket(edit festival: Festival, entry: BasketJson) {
+  if festival.baskets.any(other => other.id == entry.id) { fail problem("is listed twice") }
+  if entry.items.is_empty() { fail problem("has no items") }
+
+  // Discounts only lower the total, so if it fits in an Int here, so does every later sum.
+  var lines = List<Line>(), total: Fen = 0
+  for id, quantity in entry.items {
+    product = find_product(festival, id)
+    total =
+      Int.of(i128(product.price) * quantity + total) else fail problem("costs too much to add up")
+    lines.push(Line { product, quantity })
+  }
+
+  festival.baskets.push(Basket { id: entry.id, lines })
+}
+
+fn add_promotion(edit festival: Festival, entry: PromotionJson) {
+  if festival.promotions.any(other => other.id == entry.id) { fail problem("is listed twice") }
+  if entry.products is some(ids) {
+    if ids.is_empty() { fail problem("covers no products") }
+    for id in ids { _ = find_product(festival, id) }
+  }
+
+  festival.promotions.push(Promotion {
+    id: entry.id,
+    kind: entry.kind,
+    window: read_window(entry.starts, entry.ends),
+    groups: entry.groups,
+    products: entry.products,
+    min_spend: entry.min_spend.units,
+    discount: in_fen(entry.discount),
+  })
+}
+
+fn find_product(festival: Festival, id: Str) -> Product {
+  festival.products.first_where(product => product.id == id)
+    else fail problem("there's no product \"{id}\"")
+}
+
+fn read_window(starts: Str, ends: Str) -> Window {
+  start = times.parse(starts, :start) catch e { fail problem("\"{starts}\" {e.message}") }
+  end = times.parse(ends, :end) catch e { fail problem("\"{ends}\" {e.message}") }
+  if end <= start { fail problem("it doesn't end after it starts") }
+  Window { start, end }
+}
+
+fn in_fen(discount: DiscountJson) -> Discount {
+  match discount {
+    :percent_off(percent) => :percent_off(percent.units)
+    :off_each(amount) => :off_each(amount.units)
+    :price_each(amount) => :price_each(amount.units)
+    :off_total(amount) => :off_total(amount.units)
+    :off_every(step) => :off_every(spend: step.spend.units, off: step.off.units)
+  }
+}

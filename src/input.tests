@@ -1,0 +1,105 @@
+const shop = `
+  {
+    "products": [{"id": "serum", "price": 329.9, "floor": 199}],
+    "baskets": [{"id": "pair", "items": {"serum": 2}}]
+  }
+  `
+
+const sale = `
+  {"promotions": [{
+    "id": "sale", "kind": "flash", "starts": "1970-01-01 08:00", "ends": "1970-01-01",
+    "groups": ["price"], "products": ["serum"], "min_spend": 0.07, "discount": {"off_each": 30}
+  }]}
+  `
+
+fn read_texts(texts: [Str]) -> Festival {
+  var sources = List<Source>()
+  for i, text in texts {
+    sources.push(Source { name: "{i + 1}.json", contents: text.bytes })
+  }
+
+  read(sources)
+}
+
+fn refusal(texts: [Str]) -> Text {
+  _ = read_texts(texts) catch e { return e.message }
+  "accepted"
+}
+
+// The refusal after one edit to the two good files.
+fn refusal_with(good: Str, bad: Str) -> Text {
+  refusal([shop.replace(good, bad), sale.replace(good, bad)])
+}
+
+test "the files are merged in either order, with amounts in fen" {
+  serum = Product { id: "serum", price: 32_990, floor: 19_900 }
+  festival = read_texts(each([shop, sale], [sale, shop]))
+  expect festival.products == [serum]
+  expect festival.baskets == [Basket { id: "pair", lines: [Line { product: serum, quantity: 2 }] }]
+  expect festival.promotions == [
+    Promotion {
+      id: "sale",
+      kind: :flash,
+      window: Window { start: 0, end: 16 * 3_600 },
+      groups: ["price"],
+      products: ["serum"],
+      min_spend: 7,
+      discount: :off_each(3_000),
+    },
+  ]
+}
+
+fn discount_of(text: Str) -> Discount {
+  read_texts([shop, sale.replace(`"off_each": 30`, text)]).promotions[0].discount
+}
+
+test "each kind of discount is read" {
+  expect discount_of(`"percent_off": 12.5`) == :percent_off(1_250)
+  expect discount_of(`"price_each": 1.1`) == :price_each(110)
+  expect discount_of(`"off_total": 20`) == :off_total(2_000)
+  expect discount_of(`"off_every": {"spend": 300, "off": 50}`) == :off_every(30_000, 5_000)
+}
+
+test "entries that don't fit together are refused by name" {
+  expect refusal([shop, sale, shop]) == `3.json: product "serum": is listed twice`
+  expect refusal([shop, sale, sale]) == `3.json: promotion "sale": is listed twice`
+  expect refusal([shop, `{"baskets": [{"id": "pair", "items": {"serum": 1}}]}`])
+    == `2.json: basket "pair": is listed twice`
+  expect refusal_with("199", "330") == `1.json: product "serum": its floor is above its price`
+  expect refusal_with(`{"serum": 2}`, `{}`) == `1.json: basket "pair": has no items`
+  expect refusal_with(`"serum": 2`, `"mask": 2`)
+    == `1.json: basket "pair": there's no product "mask"`
+  expect refusal_with(`["serum"]`, `["Serum"]`)
+    == `2.json: promotion "sale": there's no product "Serum"`
+  expect refusal_with(`["serum"]`, `[]`) == `2.json: promotion "sale": covers no products`
+  expect refusal_with("329.9", "90000000000000000")
+    == `1.json: basket "pair": costs too much to add up`
+}
+
+test "a bad window is refused" {
+  expect refusal_with("01-01 08:00", "02-30")
+    == `2.json: promotion "sale": "1970-02-30" isn't on the calendar`
+  expect refusal_with("08:00", "24:00")
+    == `2.json: promotion "sale": it doesn't end after it starts`
+}
+
+test "a forgotten file is noticed" {
+  expect refusal([shop]) == "none of the files has any promotions"
+  expect refusal([`{}`]) == "none of the files has any baskets"
+}
+
+test "a value that's out of range or misspelled is refused with its place" {
+  (good, bad, place) = each(
+    ("329.9", "329.999", "products[0].price"),
+    ("199", "-1", "products[0].floor"),
+    (`"serum": 2`, `"serum": 0`, "baskets[0].items"),
+    (`"pair"`, `" "`, "baskets[0].id"),
+    (`"pair"`, `"a\u001b[2J"`, "baskets[0].id"),
+    (`"groups"`, `"group"`, `"promotions[0]": line 3: group`),
+    (`"flash"`, `"flush"`, "promotions[0].kind"),
+    (`"off_each": 30`, `"percent_off": 100.01`, "promotions[0].discount"),
+    (`"off_each": 30`, `"off_each": 30, "off_total": 5`, "promotions[0].discount"),
+    (`"off_each": 30`, `"off_every": {"spend": 0, "off": 5}`, "promotions[0].discount"),
+  )
+  expect refusal_with(good, bad).contains(place)
+}
