@@ -29,7 +29,7 @@ fn try_extending(offers: [Offer], quote: Quote, edit lowest: Lowest) {
     prices = offers[next].apply(quote.prices)
     if prices == quote.prices { continue }
 
-    longer = Quote { picks: quote.picks + [next], prices }
+    longer = Quote { picks: copy quote.picks + [next], prices }
     lowest.consider(longer)
     try_extending(offers, longer, edit lowest)
   }
