@@ -24,6 +24,9 @@ pub data Promotion {
   discount: Discount,
 }
 
+// The least that all of the line's units may cost together.
+pub fn Line.floor(self) -> Fen { @product.floor * @quantity }
+
 pub fn Basket.list_prices(self) -> List<Fen> {
   @lines.map(line => line.product.price * line.quantity)
 }

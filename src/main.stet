@@ -17,6 +17,7 @@ type Files = List<cli.File> where it.size > 0
 
 Options is cli.Cli { files as "FILE" }
 
+const found_problems: u8 = 1
 const bad_input: u8 = 2
 const lost_output: u8 = 3
 
@@ -36,5 +37,5 @@ fn main() -> u8 {
     return io.report(lost_output, "overlaps: the report is incomplete: {e}")
   }
 
-  0
+  if findings.is_clear() { 0 } else { found_problems }
 }

@@ -33,9 +33,42 @@ test "promotions that only touch are never combined" with scenarios {
       2026-11-01 00:00:00  2026-11-11 00:00:00  ¥240.00  presale
       2026-11-11 00:00:00  2026-11-12 00:00:00  ¥238.50  flash
 
+    BREACHES OF THE FLOOR
+
+    None.
+
+    Found 0 breaches.
+
     """
   with_tool(() => {
     expect run_command("shop sales") == CommandResult { stdout: expected }
+  })
+}
+
+test "an overlap of one second is a breach, and exits with 1" with scenarios {
+  expected = """
+    2026-11-10 23:59:59 until 2026-11-11 00:00:00 (1 s)
+      In "single", 1 × serum costs ¥190.80, which is ¥9.20 below its floor of ¥200.00.
+      after         discount         1 × serum    total
+      (list price)                     ¥300.00  ¥300.00
+      presale       ¥60.00 off each    ¥240.00  ¥240.00
+      flash         20.5% off          ¥190.80  ¥190.80
+
+    Found 1 breach.
+    """
+  with_tool(() => {
+    write_file("early", sales.replace("16:00:00Z", "15:59:59Z"))
+    result = run_command("shop early")
+    expect result.exit_code == 1 and result.stdout.contains(expected)
+  })
+}
+
+test "a product that's in no basket is named" with scenarios {
+  with_tool(() => {
+    write_file("more", `{"products": [{"id": "toner", "price": 90, "floor": 90}]}`)
+    result = run_command("shop sales more")
+    expect result.exit_code == 0
+    expect result.stdout.ends_with("Not checked, since no basket has them: toner\n")
   })
 }
 

@@ -1,20 +1,37 @@
 // Writes an audit as text.
 import unicode
-import ./audit { Audit }
-import ./discounts { Fen, Offer }
-import ./festival { Basket }
+import ./audit { Audit, Breach }
+import ./discounts { Discount, Fen, Offer }
+import ./festival { Basket, Line }
 import ./timeline { Timeline }
 import ./times
+import ./windows { Window }
+
+type Percent = Decimal(2)
 
 pub fn text(audit: Audit) -> Text {
   sections = [
     "Times are Beijing time (+08:00). A period stops as its \"until\" second begins.\n",
     section("PRICE TIMELINES", audit.timelines.map(timeline_text)),
+    section("BREACHES OF THE FLOOR", audit.breaches.map(breach_text)),
+    summary(audit),
   ]
   sections.join("\n")
 }
 
-fn section(title: Str, entries: [Text]) -> Text { "{title}\n\n{entries.join("\n")}" }
+fn section(title: Str, entries: [Text]) -> Text {
+  body = if entries.is_empty() { "None.\n" } else { entries.join("\n") }
+  "{title}\n\n{body}"
+}
+
+fn summary(audit: Audit) -> Text {
+  var lines = "Found {audit.breaches.size.with_noun("breach", "breaches")}.\n"
+  if not audit.unchecked.is_empty() {
+    lines.add("Not checked, since no basket has them: {audit.unchecked.join(", ")}\n")
+  }
+
+  lines
+}
 
 fn timeline_text(timeline: Timeline) -> Text {
   var rows: List<List<Text>> = [["from", "until", "lowest", "combination"]]
@@ -31,8 +48,65 @@ fn timeline_text(timeline: Timeline) -> Text {
   "{basket_text(timeline.basket)}\n{indented(table_text)}"
 }
 
+fn breach_text(breach: Breach) -> Text {
+  line = breach.basket.lines[breach.line]
+  price = breach.period.prices[breach.line]
+  finding = "In \"{breach.basket.id}\", {line_text(line)} costs {yuan(price)}, "
+    + "which is {yuan(line.floor() - price)} below its floor of {yuan(line.floor())}.\n"
+  window_text(breach.period.window)
+    + indented(finding + working(breach.basket, breach.period.combination))
+}
+
+// A table of each line's price after each discount, so that a reader can check it by hand.
+fn working(basket: Basket, combination: [Offer]) -> Text {
+  var prices = basket.list_prices()
+  var heading: List<Text> = ["after", "discount"], alignments: List<unicode.Align> = [:left, :left]
+  heading.append(basket.lines.map(line_text) + ["total"])
+  alignments.grow_to(heading.size, :right)
+
+  var rows: List<List<Text>> = [heading, working_row("(list price)", "", prices)]
+  for offer in combination {
+    prices = offer.apply(prices)
+    rows.push(working_row(offer.id, terms_text(offer), prices))
+  }
+
+  unicode.format_table(rows, alignments)
+}
+
+fn working_row(id: Str, terms: Str, prices: [Fen]) -> List<Text> {
+  var row: List<Text> = [id, terms]
+  row.append(prices.map(yuan) + [yuan(prices.sum())])
+  row
+}
+
+fn terms_text(offer: Offer) -> Text {
+  discount = discount_text(offer.discount)
+  if offer.min_spend == 0 { discount } else { "{discount} on {yuan(offer.min_spend)} or more" }
+}
+
+fn discount_text(discount: Discount) -> Text {
+  match discount {
+    :percent_off(points) => "{Percent.units(points).text().without_trailing_zeros()}% off"
+    :off_each(amount) => "{yuan(amount)} off each"
+    :price_each(amount) => "{yuan(amount)} each"
+    :off_total(amount) => "{yuan(amount)} off"
+    :off_every(spend, amount) => "{yuan(amount)} off every {yuan(spend)}"
+  }
+}
+
+fn window_text(window: Window) -> Text {
+  seconds = window.end - window.start
+  length = [(seconds / 3_600, "h"), (seconds / 60 % 60, "min"), (seconds % 60, "s")]
+    .filter(((count, _)) => count > 0)
+    .map(((count, unit)) => "{count} {unit}")
+    .join(" ")
+  "{times.beijing_text(window.start)} until {times.beijing_text(window.end)} ({length})\n"
+}
+
+fn line_text(line: Line) -> Text { "{line.quantity} × {line.product.id}" }
+
 fn basket_text(basket: Basket) -> Text {
-  items = basket.lines.map(line => "{line.quantity} × {line.product.id}").join(", ")
+  items = basket.lines.map(line_text).join(", ")
   "{basket.id}: {items}, list price {yuan(basket.list_prices().sum())}"
 }
 

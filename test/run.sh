@@ -38,6 +38,10 @@ mv out expected
 expect_exit 0 env TZ=America/New_York LANG=C "$PROGRAM" festival.json
 diff expected out
 
+sed 's/16:00:00Z/15:59:59Z/' festival.json > early.json
+expect_exit 1 "$PROGRAM" early.json
+expect_text out '2026-11-10 23:59:59 until 2026-11-11 00:00:00 (1 s)'
+
 expect_exit 2 "$PROGRAM" missing
 expect_text err 'no such file or folder'
 
