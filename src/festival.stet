@@ -1,8 +1,13 @@
-// A festival's products, sample baskets and promotions, once they've been read and checked.
+// A festival's products, sample baskets, promotions and best deals, once they've been checked.
 import ./discounts { Discount, Fen, Offer }
 import ./windows { Window }
 
-pub data Festival { products: List<Product>, baskets: List<Basket>, promotions: List<Promotion> }
+pub data Festival {
+  products: List<Product>,
+  baskets: List<Basket>,
+  promotions: List<Promotion>,
+  best_deals: List<BestDeal> = [],
+}
 
 // Both prices are for one unit.
 pub data Product { id: Text, price: Fen, floor: Fen }
@@ -23,6 +28,9 @@ pub data Promotion {
   min_spend: Fen,
   discount: Discount,
 }
+
+// An advertised promise that, during the window, the basket won't be had for less than the price.
+pub data BestDeal { id: Text, basket_id: Text, price: Fen, window: Window }
 
 // The least that all of the line's units may cost together.
 pub fn Line.floor(self) -> Fen { @product.floor * @quantity }

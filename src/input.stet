@@ -2,7 +2,7 @@
 // promotion that's left out could hide a breach.
 import json { Json }
 import ./discounts { Discount, Fen }
-import ./festival { Basket, Festival, Kind, Line, Product, Promotion, Quantity }
+import ./festival { Basket, BestDeal, Festival, Kind, Line, Product, Promotion, Quantity }
 import ./times
 import ./windows { Window }
 
@@ -18,6 +18,7 @@ data FileJson is Json {
   products: List<ProductJson> = [],
   baskets: List<BasketJson> = [],
   promotions: List<PromotionJson> = [],
+  best_deals: List<BestDealJson> = [],
 }
 
 data ProductJson { id: Name, price: Yuan, floor: Yuan }
@@ -41,13 +42,15 @@ type DiscountJson =
   | off_total(Yuan)
   | off_every(StepJson)
 
+data BestDealJson { id: Name, basket: Text, price: Yuan, starts: Text, ends: Text }
+
 data StepJson { spend: PositiveYuan, off: Yuan }
 
 fn is_printable_name(name: Str) -> Bool {
   not name.is_blank() and not name.char_list().any(c => c.is_unsafe_to_print())
 }
 
-// A file may name a product from any other file, whether that comes before it or after.
+// A file may name a product or a basket from any other file, whether that comes before it or after.
 pub fn read(sources: [Source]) -> Festival {
   files = sources.map(source => (source.name, decode(source)))
   var festival = Festival { products: [], baskets: [], promotions: [] }
@@ -64,6 +67,12 @@ pub fn read(sources: [Source]) -> Festival {
 
     for entry in file.promotions {
       at_entry(name, "promotion", entry.id, () => add_promotion(edit festival, entry))
+    }
+  }
+
+  for (name, file) in files {
+    for entry in file.best_deals {
+      at_entry(name, "best deal", entry.id, () => add_best_deal(edit festival, entry))
     }
   }
 
@@ -125,6 +134,21 @@ fn add_promotion(edit festival: Festival, entry: PromotionJson) {
     products: entry.products,
     min_spend: entry.min_spend.units,
     discount: in_fen(entry.discount),
+  })
+}
+
+fn add_best_deal(edit festival: Festival, entry: BestDealJson) {
+  if festival.best_deals.any(other => other.id == entry.id) { fail problem("is listed twice") }
+  if not festival.baskets.any(basket => basket.id == entry.basket) {
+    fail problem("there's no basket \"{entry.basket}\"")
+  }
+
+  window = read_window(entry.starts, entry.ends)
+  festival.best_deals.push(BestDeal {
+    id: entry.id,
+    basket_id: entry.basket,
+    price: entry.price.units,
+    window,
   })
 }
 

@@ -83,6 +83,20 @@ test "a bad window is refused" {
     == `2.json: promotion "sale": it doesn't end after it starts`
 }
 
+test "a best deal needs a known basket and an id of its own" {
+  deal = `
+    {"best_deals": [
+      {"id": "best", "basket": "pair", "price": 5, "starts": "1970-01-02", "ends": "1970-01-02"}
+    ]}
+    `
+  window = Window { start: 16 * 3_600, end: 40 * 3_600 }
+  expect read_texts([deal, shop, sale]).best_deals
+    == [BestDeal { id: "best", basket_id: "pair", price: 500, window }]
+  expect refusal([deal, sale, shop.replace("pair", "two")])
+    == `1.json: best deal "best": there's no basket "pair"`
+  expect refusal([deal, deal, shop, sale]) == `2.json: best deal "best": is listed twice`
+}
+
 test "a forgotten file is noticed" {
   expect refusal([shop]) == "none of the files has any promotions"
   expect refusal([`{}`]) == "none of the files has any baskets"

@@ -10,7 +10,7 @@ import ./report
 
 // Finds the moments when overlapping promotions push a cosmetic's price below its floor.
 data Options {
-  files: Files,  // JSON files with the products, baskets and promotions
+  files: Files,  // JSON files with the products, baskets, promotions and best deals
 }
 
 type Files = List<cli.File> where it.size > 0

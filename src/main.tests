@@ -37,7 +37,11 @@ test "promotions that only touch are never combined" with scenarios {
 
     None.
 
-    Found 0 breaches.
+    BEST DEALS THAT ARE BEATEN
+
+    None.
+
+    Found 0 breaches, and 0 periods in which a best deal is beaten.
 
     """
   with_tool(() => {
@@ -54,12 +58,41 @@ test "an overlap of one second is a breach, and exits with 1" with scenarios {
       presale       ¥60.00 off each    ¥240.00  ¥240.00
       flash         20.5% off          ¥190.80  ¥190.80
 
-    Found 1 breach.
+    BEST DEALS THAT ARE BEATEN
+
+    None.
+
+    Found 1 breach, and 0 periods in which a best deal is beaten.
     """
   with_tool(() => {
     write_file("early", sales.replace("16:00:00Z", "15:59:59Z"))
     result = run_command("shop early")
     expect result.exit_code == 1 and result.stdout.contains(expected)
+  })
+}
+
+const adverts = `
+  {"best_deals": [{"id": "lowest of the year", "basket": "single", "price": 240,
+                   "starts": "2026-11-01", "ends": "2026-11-11 01:30:05"}]}
+  `
+
+test "a best deal that's beaten exits with 1" with scenarios {
+  expected = """
+    BEST DEALS THAT ARE BEATEN
+
+    2026-11-11 00:00:00 until 2026-11-11 01:30:05 (1 h 30 min 5 s)
+      "single" costs ¥238.50, which is ¥1.50 below the ¥240.00 advertised as "lowest of the year".
+      after         discount   1 × serum    total
+      (list price)               ¥300.00  ¥300.00
+      flash         20.5% off    ¥238.50  ¥238.50
+
+    Found 0 breaches, and 1 period in which a best deal is beaten.
+
+    """
+  with_tool(() => {
+    write_file("adverts", adverts)
+    result = run_command("adverts shop sales")
+    expect result.exit_code == 1 and result.stdout.ends_with(expected)
   })
 }
 

@@ -1,9 +1,9 @@
 // Writes an audit as text.
 import unicode
-import ./audit { Audit, Breach }
+import ./audit { Audit, Breach, Undercut }
 import ./discounts { Discount, Fen, Offer }
 import ./festival { Basket, Line }
-import ./timeline { Timeline }
+import ./timeline { Period, Timeline }
 import ./times
 import ./windows { Window }
 
@@ -14,6 +14,7 @@ pub fn text(audit: Audit) -> Text {
     "Times are Beijing time (+08:00). A period stops as its \"until\" second begins.\n",
     section("PRICE TIMELINES", audit.timelines.map(timeline_text)),
     section("BREACHES OF THE FLOOR", audit.breaches.map(breach_text)),
+    section("BEST DEALS THAT ARE BEATEN", audit.undercuts.map(undercut_text)),
     summary(audit),
   ]
   sections.join("\n")
@@ -25,7 +26,9 @@ fn section(title: Str, entries: [Text]) -> Text {
 }
 
 fn summary(audit: Audit) -> Text {
-  var lines = "Found {audit.breaches.size.with_noun("breach", "breaches")}.\n"
+  breaches = audit.breaches.size.with_noun("breach", "breaches")
+  undercuts = audit.undercuts.size.with_noun("period", "periods")
+  var lines = "Found {breaches}, and {undercuts} in which a best deal is beaten.\n"
   if not audit.unchecked.is_empty() {
     lines.add("Not checked, since no basket has them: {audit.unchecked.join(", ")}\n")
   }
@@ -53,8 +56,19 @@ fn breach_text(breach: Breach) -> Text {
   price = breach.period.prices[breach.line]
   finding = "In \"{breach.basket.id}\", {line_text(line)} costs {yuan(price)}, "
     + "which is {yuan(line.floor() - price)} below its floor of {yuan(line.floor())}.\n"
-  window_text(breach.period.window)
-    + indented(finding + working(breach.basket, breach.period.combination))
+  finding_text(finding, breach.basket, breach.period)
+}
+
+fn undercut_text(undercut: Undercut) -> Text {
+  deal = undercut.deal
+  price = undercut.period.prices.sum()
+  finding = "\"{deal.basket_id}\" costs {yuan(price)}, which is {yuan(deal.price - price)} "
+    + "below the {yuan(deal.price)} advertised as \"{deal.id}\".\n"
+  finding_text(finding, undercut.basket, undercut.period)
+}
+
+fn finding_text(finding: Str, basket: Basket, period: Period) -> Text {
+  window_text(period.window) + indented(finding + working(basket, period.combination))
 }
 
 // A table of each line's price after each discount, so that a reader can check it by hand.
