@@ -24,15 +24,79 @@ pub data Offer {
   units: List<Size>,
 }
 
+// What the covered lines among the first `count` cost together.
+pub spec fn covered_spend(offer: Offer, prices: [Int], count: Int) -> Int {
+  if count <= 0 or count > prices.size or count > offer.units.size { return 0 }
+  last = count - 1
+  covered_spend(offer, prices, last) + if offer.units[last] > 0 { prices[last] } else { 0 }
+}
+
+// What a coupon takes off the covered lines together.
+spec fn shared_amount(discount: Discount, spend: Int) -> Int {
+  match discount {
+    :off_total(amount) => min(amount, spend)
+    :off_every(step, amount) => min(amount * (spend / step), spend)
+    else => 0
+  }
+}
+
+// How much of the shared amount falls on the first `count` lines.
+spec fn shared_so_far(offer: Offer, prices: [Int], count: Int) -> Int {
+  spend = covered_spend(offer, prices, prices.size)
+  if spend <= 0 { return 0 }
+  shared_amount(offer.discount, spend) * covered_spend(offer, prices, count) / spend
+}
+
+// One line's price after the offer, in exact arithmetic.
+spec fn line_after(offer: Offer, prices: [Int], line: Int) -> Int {
+  price = prices.get(line) else 0
+  units = offer.units.get(line) else 0
+  if units == 0 or covered_spend(offer, prices, prices.size) < offer.min_spend { return price }
+  match offer.discount {
+    :percent_off(points) => price - (price * points + 5_000) / 10_000
+    :off_each(amount) => max(price - amount * units, 0)
+    :price_each(amount) => min(price, amount * units)
+    :off_total(_) | :off_every(_, _) =>
+      price - (shared_so_far(offer, prices, line + 1) - shared_so_far(offer, prices, line))
+  }
+}
+
+pub spec fn prices_after(offer: Offer, prices: [Int]) -> [Int] {
+  range_list(0, prices.size).map(line => line_after(offer, prices, line))
+}
+
 // Returns the lines' prices after the offer. They're unchanged if its minimum spend isn't met.
 pub fn Offer.apply(self, prices: [Fen]) -> List<Fen> {
   require prices.size == @units.size
+  claim result == prices_after(self, prices)
+
+  // No price goes up or below zero, and a line that isn't covered keeps its price.
+  claim result.size == prices.size
+  claim every line, price in prices { 0 <= result[line] <= price }
+  claim every line, price in prices {
+    if @units[line] == 0 { result[line] == price }
+  }
+
+  // Sharing out a coupon neither loses nor invents a fen.
+  spec covered = covered_spend(self, prices, prices.size)
+  claim if @discount is :off_total(_) | :off_every(_, _) and covered >= @min_spend {
+    result.sum() == prices.sum() - shared_amount(@discount, covered)
+  }
 
   spend = @spend(prices)
   if spend < @min_spend { return copy prices }
 
   var after = List<Fen>(), spend_before = 0
   for line, price in prices {
+    invariant after.size == line and spend_before == covered_spend(self, prices, line)
+    invariant every i in 0..line {
+      after[i] == line_after(self, prices, i) and after[i] <= prices[i]
+    }
+
+    invariant if @discount is :off_total(_) | :off_every(_, _) {
+      after.sum() == prices[..line].sum() - shared_so_far(self, prices, line)
+    }
+
     units = @units[line]
     if units == 0 {
       after.push(price)
@@ -57,8 +121,13 @@ pub fn Offer.apply(self, prices: [Fen]) -> List<Fen> {
 
 // What the lines that the offer covers cost together.
 fn Offer.spend(self, prices: [Fen]) -> Fen {
+  require prices.size == @units.size
+  claim result == covered_spend(self, prices, prices.size)
+
   var total = 0
   for line, price in prices {
+    invariant total == covered_spend(self, prices, line)
+
     if @units[line] > 0 { total += price }
   }
 
