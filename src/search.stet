@@ -2,7 +2,7 @@
 //
 // No combination can be skipped. Taking fewer offers may cost less, by keeping a coupon's minimum
 // spend, and the cheapest basket needn't have the cheapest price for each cosmetic in it.
-import ./discounts { Fen, Offer }
+import ./discounts { Fen, Offer, prices_after }
 
 // A combination, as positions in the list of offers, and each line's price after it.
 pub data Quote { picks: List<Size>, prices: List<Fen> }
@@ -10,19 +10,61 @@ pub data Quote { picks: List<Size>, prices: List<Fen> }
 // The combination with the lowest total, and for each line, the one that takes that line lowest.
 pub data Lowest { total: Quote, by_line: List<Quote> }
 
+spec fn share_a_group(offers: [Offer], a: Int, b: Int) -> Bool {
+  0 <= a < offers.size
+    and 0 <= b < offers.size
+    and any group in offers[a].groups { offers[b].groups.has(group) }
+}
+
+// Each offer is used at most once, in its order, and never with another of the same group.
+pub spec fn is_permitted(offers: [Offer], picks: [Int]) -> Bool {
+  every j in 0..picks.size {
+    0 <= picks[j] < offers.size and every i in 0..j {
+      picks[i] < picks[j] and not share_a_group(offers, picks[i], picks[j])
+    }
+  }
+}
+
+// The prices after applying the picked offers in order.
+pub spec fn replay(offers: [Offer], prices: [Int], picks: [Int]) -> [Int] {
+  claim result.size == prices.size
+
+  first = picks.first() else return prices
+  offer = offers.get(first) else return prices
+  replay(offers, prices_after(offer, prices), picks[1..])
+}
+
+pub spec fn is_genuine(quote: Quote, offers: [Offer], list_prices: [Int]) -> Bool {
+  is_permitted(offers, quote.picks) and quote.prices == replay(offers, list_prices, quote.picks)
+}
+
+spec fn all_genuine(lowest: Lowest, offers: [Offer], list_prices: [Int]) -> Bool {
+  is_genuine(lowest.total, offers, list_prices)
+    and lowest.by_line.size == list_prices.size
+    and every quote in lowest.by_line { is_genuine(quote, offers, list_prices) }
+}
+
 // The offers come in the order in which they apply. Of two combinations with the same price, this
 // keeps the shorter, or else the one with the earlier offers.
 pub fn find_lowest(offers: [Offer], list_prices: [Fen]) -> Lowest {
+  // Every quote is for a permitted combination, and applying that in order gives its prices.
+  claim all_genuine(result, offers, list_prices)
+
   undiscounted = Quote { picks: [], prices: list_prices }
   var lowest = Lowest { total: undiscounted, by_line: List.filled(list_prices.size, undiscounted) }
-  try_extending(offers, undiscounted, edit lowest)
+  try_extending(offers, list_prices, undiscounted, edit lowest)
   lowest
 }
 
 // Tries each combination that begins with the quote's.
-fn try_extending(offers: [Offer], quote: Quote, edit lowest: Lowest) {
+fn try_extending(offers: [Offer], list_prices: [Fen], quote: Quote, edit lowest: Lowest) {
+  proved require is_genuine(quote, offers, list_prices) and all_genuine(lowest, offers, list_prices)
+  claim all_genuine(lowest, offers, list_prices)
+
   first = if quote.picks.last() is some(last) { last + 1 } else { 0 }
   for next in first..offers.size {
+    invariant all_genuine(lowest, offers, list_prices)
+
     if quote.picks.any(pick => excludes(offers[pick], offers[next])) { continue }
 
     // An offer that takes nothing off leads to the same prices as leaving it out.
@@ -30,14 +72,19 @@ fn try_extending(offers: [Offer], quote: Quote, edit lowest: Lowest) {
     if prices == quote.prices { continue }
 
     longer = Quote { picks: copy quote.picks + [next], prices }
+    proof replay_one_more(offers, list_prices, quote.picks, next)
     lowest.consider(longer)
-    try_extending(offers, longer, edit lowest)
+    try_extending(offers, list_prices, longer, edit lowest)
   }
 }
 
 fn excludes(a: Offer, b: Offer) -> Bool { a.groups.any(group => b.groups.has(group)) }
 
 fn Lowest.consider(edit self, quote: Quote) {
+  claim @total == quote or @total == old @total
+  claim @by_line.size == old @by_line.size
+  claim every line, best in @by_line { best == quote or best == (old @by_line)[line] }
+
   if (quote.prices.sum(), quote.picks.size) < (@total.prices.sum(), @total.picks.size) {
     @total = quote
   }
@@ -45,5 +92,15 @@ fn Lowest.consider(edit self, quote: Quote) {
   for line, price in quote.prices {
     edit best = @by_line[line]
     if (price, quote.picks.size) < (best.prices[line], best.picks.size) { best = quote }
+  }
+}
+
+proof fn replay_one_more(offers: [Offer], prices: [Int], picks: [Int], next: Int) {
+  require 0 <= next < offers.size, every pick in picks { 0 <= pick < offers.size }
+  claim replay(offers, prices, picks + [next])
+    == prices_after(offers[next], replay(offers, prices, picks))
+
+  if picks.first() is some(first) {
+    replay_one_more(offers, prices_after(offers[first], prices), picks[1..], next)
   }
 }
