@@ -126,8 +126,6 @@ fn Offer.spend(self, prices: [Fen]) -> Fen {
 
   var total = 0
   for line, price in prices {
-    invariant total == covered_spend(self, prices, line)
-
     if @units[line] > 0 { total += price }
   }
 

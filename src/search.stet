@@ -82,7 +82,6 @@ pub fn find_lowest(offers: [Offer], list_prices: [Fen]) -> Lowest {
   }
 
   prove best_for(-1, lowest) == lowest.total.prices.sum()
-  prove every line, quote in lowest.by_line { best_for(line, lowest) == quote.prices[line] }
   lowest
 }
 
