@@ -16,3 +16,17 @@ SPEC.md is silent on these. Each has the answer that the program uses today.
 4. No breach is missed: no permitted combination makes a sample basket, or a cosmetic in it, cheaper than the lowest price that was found.
 5. No discount raises a price or takes it below zero, and sharing out a coupon neither loses nor invents a fen.
 6. A time is read as its team wrote it, or refused. It's never moved to a nearby one.
+
+## Other rules
+- A line breaches if it costs less than its floor times its quantity. The floor itself is allowed.
+- A breach shows the combination that takes that line lowest, which needn't be the timeline's cheapest basket. Milder combinations that also breach aren't listed.
+- Of two combinations with the same price, the shorter is shown, or else the one with the earlier promotions.
+- A period lasts as long as its combination stays the same. Findings are listed by when they start.
+- Timelines run from the first start to the last end of any promotion or best deal.
+- A best deal that's above the list price is beaten by the list price.
+- An exclusive group holds for the whole basket, even if its promotions cover different products. A promotion may be in several groups.
+- Ids and groups are matched exactly, including case and spaces.
+- A product that's in no basket is named at the end of the report, and doesn't change the exit code.
+- The first mistake in the input stops the run, with no report. That includes an unknown field or id, a repeated id, a floor above its price, an empty basket or product list, a window that doesn't end after it starts, a basket whose total overflows 64 bits, and having no baskets or no promotions.
+- A time is refused if its year hasn't four digits, its minutes or seconds haven't two, it isn't on the calendar (31 November, a 60th second), or it has a zone name such as CST or an offset beyond 14 hours.
+- A presale has one window, which is when its price can be had. Deposits aren't followed from an earlier window.
