@@ -49,8 +49,10 @@ fn read_date(text: Str) -> (Second, Str) {
     scanned = Libc.strptime(text, format) else continue
     rest = text[scanned.size..]
 
-    // strptime reads 2026-11-45 as the 4th, and leaves the 5. Only 日 ends a date by itself.
-    is_whole = rest.is_empty() or rest[0] is ' ' | 'T' or format.ends_with("日")
+    // strptime reads 2026-11-45 as the 4th, and leaves the 5, so a digit may only follow 日. A sign
+    // may never follow, since 11日-12 is more likely a range of days than an offset.
+    is_whole =
+      rest.is_empty() or rest[0] is ' ' | 'T' or (format.ends_with("日") and rest[0].is_digit())
     if not is_whole { fail TimeError.bad_date }
     return (exact_seconds(scanned.fields), rest)
   }

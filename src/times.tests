@@ -4,6 +4,14 @@ import time
 fn as_start(text: Str) -> Text { beijing_text(parse(text, :start)) }
 fn as_end(text: Str) -> Text { beijing_text(parse(text, :end)) }
 
+// Runs the test once for each way of writing the date.
+fn each_form(year: Int, month: Int, day_of_month: Int) -> Text {
+  (first, second, last) = each(("-", "-", ""), ("/", "/", ""), (".", ".", ""), ("年", "月", "日"))
+  "{year}{first}{month}{second}{day_of_month}{last}"
+}
+
+fn singles_day() -> Text { each_form(2026, 11, 11) }
+
 test "a time with no offset is Beijing time" {
   expect parse("1970-01-01 08:00", :start) == 0
   expect parse("1970-01-01 07:59:59", :start) == -1
@@ -22,27 +30,45 @@ test "each team's way of writing a time is read" {
 }
 
 test "24:00 is the next day's midnight" {
-  expect as_end("2026-11-11 24:00") == "2026-11-12 00:00:00"
+  expect as_end("{singles_day()} 24:00") == "2026-11-12 00:00:00"
   expect as_start("2026-12-31 24:00:00") == "2027-01-01 00:00:00"
   expect as_end("2028-02-28T24:00Z") == "2028-02-29 08:00:00"
 }
 
 test "a date alone covers all of that day" {
-  expect as_start("2026-11-11") == "2026-11-11 00:00:00"
-  expect as_end("2026-11-11") == "2026-11-12 00:00:00"
-  expect as_end("2026-11-11 +09:00") == "2026-11-11 23:00:00"
+  date = singles_day()
+  expect as_start(date) == "2026-11-11 00:00:00"
+  expect as_end(date) == "2026-11-12 00:00:00"
+  expect as_end("{date} +09:00") == "2026-11-11 23:00:00"
   expect as_end("9999-12-31") == "10000-01-01 00:00:00"
 }
 
+test "an offset after a date alone needs a space" {
+  date = singles_day()
+  (offset, end) = each(
+    ("-12", "2026-11-12 20:00:00"),
+    ("+09:00", "2026-11-11 23:00:00"),
+    ("-0330", "2026-11-12 11:30:00"),
+    ("Z", "2026-11-12 08:00:00"),
+    ("GMT", "2026-11-12 08:00:00"),
+    ("UTC+9", "2026-11-11 23:00:00"),
+  )
+  expect as_end("{date} {offset}") == end
+  expect parse("{date}{offset}", each(Edge.all)) fails :bad_date
+  expect parse("{date}T{offset}", :end) fails :bad_offset
+}
+
 test "a stated offset is applied" {
+  date = singles_day()
   east = each("+09:00", " +0900", "+09", " UTC+9", " GMT+09:00")
-  expect as_start("2026-11-11 00:00{east}") == "2026-11-10 23:00:00"
-  expect as_start("2026-11-11 00:00{each("Z", " UTC", " GMT", "-00:00")}") == "2026-11-11 08:00:00"
-  expect as_start("2026-11-11 00:00-03:30") == "2026-11-11 11:30:00"
+  expect as_start("{date} 00:00{east}") == "2026-11-10 23:00:00"
+  expect as_start("{date} 00:00{each("Z", " UTC", " GMT", "-00:00")}") == "2026-11-11 08:00:00"
+  expect as_start("{date} 00:00-03:30") == "2026-11-11 11:30:00"
 }
 
 test "a time that glibc would move or misread is refused" {
   expect parse(each("2026-11-31", "2026-02-29", "2026-11-11 23:59:60"), :end) fails :no_such_time
+  expect parse(each_form(2100, 2, 29), :end) fails :no_such_time
 }
 
 test "a malformed date is refused" {
@@ -62,12 +88,12 @@ test "a malformed date is refused" {
 
 test "a malformed time of day is refused" {
   clock = each("24:01", "24:00:01", "25:00", "20", "20:3", "20:75", "20:00:", "20:00:75", ":30")
-  expect parse("2026-11-11 {clock}", :start) fails :bad_clock
+  expect parse("{singles_day()} {clock}", :start) fails :bad_clock
 }
 
 test "a malformed offset is refused" {
   offset = each(" CST", " PM", "+", "+800", "+08:60", "+08:0", "-22:00", "+-8", ".500", "+八", "\0")
-  expect parse("2026-11-11 08:00{offset}", :start) fails :bad_offset
+  expect parse("{singles_day()} 08:00{offset}", :start) fails :bad_offset
 }
 
 type OffsetMinutes = Int where -840 <= it <= 840
