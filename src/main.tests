@@ -96,6 +96,83 @@ test "a best deal that's beaten exits with 1" with scenarios {
   })
 }
 
+const gift_set = `
+  {
+    "products": [{"id": "serum", "price": 300, "floor": 150}, {"id": "mask", "price": 89.9, "floor": 55}],
+    "baskets": [{"id": "gift set", "items": {"serum": 2, "mask": 3}}],
+    "promotions": [
+      {"id": "every 300", "kind": "coupon", "starts": "2026-11-11", "ends": "2026-11-12",
+       "groups": ["mall"], "discount": {"off_every": {"spend": 300, "off": 50}}},
+      {"id": "rival", "kind": "coupon", "starts": "2026-11-11", "ends": "2026-11-12",
+       "groups": ["mall"], "discount": {"off_total": 70}},
+      {"id": "shop", "kind": "coupon", "starts": "2026-11-11", "ends": "2026-11-12",
+       "min_spend": 500, "discount": {"off_total": 20}},
+      {"id": "masks", "kind": "flash", "starts": "2026-11-11", "ends": "2026-11-12",
+       "products": ["mask"], "discount": {"price_each": 66.6}},
+      {"id": "deposit", "kind": "presale", "starts": "2026-11-11", "ends": "2026-11-12",
+       "products": ["serum"], "discount": {"off_each": 60}}
+    ],
+    "best_deals": [{"id": "gift", "basket": "gift set", "price": 600,
+                    "starts": "2026-11-10", "ends": "2026-11-11 00:10"}]
+  }
+  `
+
+// Worked by hand: the serums' shares of the coupons are 100 × 480 ÷ 679.80 and 20 × 409.40 ÷
+// 579.80, which round down to ¥70.60 and ¥14.12.
+test "coupons are shared out in the report of a basket with several units" with scenarios {
+  working = """
+      after         discount                       2 × serum  3 × mask    total
+      (list price)                                   ¥600.00   ¥269.70  ¥869.70
+      deposit       ¥60.00 off each                  ¥480.00   ¥269.70  ¥749.70
+      masks         ¥66.60 each                      ¥480.00   ¥199.80  ¥679.80
+      every 300     ¥50.00 off every ¥300.00         ¥409.40   ¥170.40  ¥579.80
+      shop          ¥20.00 off on ¥500.00 or more    ¥395.28   ¥164.52  ¥559.80
+    """
+  expected = """
+    Times are Beijing time (+08:00). A period stops as its "until" second begins.
+
+    PRICE TIMELINES
+
+    gift set: 2 × serum, 3 × mask, list price ¥869.70
+      from                 until                 lowest  combination
+      2026-11-10 00:00:00  2026-11-11 00:00:00  ¥869.70  (list price)
+      2026-11-11 00:00:00  2026-11-13 00:00:00  ¥559.80  deposit + masks + every 300 + shop
+
+    BREACHES OF THE FLOOR
+
+    2026-11-11 00:00:00 until 2026-11-13 00:00:00 (48 h)
+      In "gift set", 3 × mask costs ¥164.52, which is ¥0.48 below its floor of ¥165.00.
+    {working}
+
+    BEST DEALS THAT ARE BEATEN
+
+    2026-11-11 00:00:00 until 2026-11-11 00:10:00 (10 min)
+      "gift set" costs ¥559.80, which is ¥40.20 below the ¥600.00 advertised as "gift".
+    {working}
+
+    Found 1 breach, and 1 period in which a best deal is beaten.
+
+    """
+  with_tool(() => {
+    write_file("gifts", gift_set)
+    expect run_command("gifts") == CommandResult { exit_code: 1, stdout: expected }
+  })
+}
+
+test "promotions of one kind apply in the order of the files" with scenarios {
+  with_tool(() => {
+    write_file(
+      "extra",
+      `
+        {"promotions": [{"id": "extra", "kind": "flash", "starts": "2026-11-11", "ends": "2026-11-11",
+                         "discount": {"off_each": 10}}]}
+        `,
+    )
+    expect run_command("shop sales extra").stdout.contains("¥228.50  flash + extra\n")
+    expect run_command("shop extra sales").stdout.contains("¥230.55  extra + flash\n")
+  })
+}
+
 test "a product that's in no basket is named" with scenarios {
   with_tool(() => {
     write_file("more", `{"products": [{"id": "toner", "price": 90, "floor": 90}]}`)

@@ -24,13 +24,14 @@ fn some_of(edit rng: random.Rng, names: [Str]) -> List<Text> {
   chosen
 }
 
-fn some_promotion(edit rng: random.Rng, id: Str) -> Promotion {
+// Its amounts are multiples of `step`. If that is above 1, its percentage is round too.
+fn some_promotion(edit rng: random.Rng, id: Str, step: Int) -> Promotion {
   discount: Discount = match rng.below(5) {
-    0 => :percent_off(rng.below(5_000))
-    1 => :off_each(rng.below(40))
-    2 => :price_each(rng.below(150))
-    3 => :off_total(rng.below(120))
-    else => :off_every(spend: 1 + rng.below(200), off: rng.below(40))
+    0 => :percent_off(if step == 1 { rng.below(5_000) } else { 5_000 })
+    1 => :off_each(rng.below(40).round_up(step))
+    2 => :price_each(rng.below(150).round_up(step))
+    3 => :off_total(rng.below(120).round_up(step))
+    else => :off_every(spend: 1 + rng.below(200), off: rng.below(40).round_up(step))
   }
 
   products = some_of(edit rng, ["a", "b", "c"])
@@ -45,25 +46,41 @@ fn some_promotion(edit rng: random.Rng, id: Str) -> Promotion {
   }
 }
 
-fn some_festival(seed: u64) -> Festival {
+pub fn some_festival(seed: u64) -> Festival {
   var rng = random.new(seed), lines = List<Line>(), promotions = List<Promotion>()
+  step = [1, 40][rng.below(2)]  // Round amounts make combinations tie.
   for id in ["a", "b", "c"] {
-    price = rng.below(200)
-    product = Product { id, price, floor: rng.below(price + 1) }
+    price = rng.below(200).round_up(step)
+    product = Product { id, price, floor: rng.below(price + 1).round_up(step) }
     lines.push(Line { product, quantity: 1 + rng.below(3) })
   }
 
-  for i in 0..=rng.below(6) { promotions.push(some_promotion(edit rng, "p{i}")) }
-  price = rng.below(700)
-  Festival {
-    products: lines.map(line => line.product),
-    baskets: [Basket { id: "small", lines: lines[..1] }, Basket { id: "large", lines }],
-    promotions,
-    best_deals: [BestDeal { id: "best", basket_id: "large", price, window: some_window(edit rng) }],
+  for i in 0..=rng.below(6) { promotions.push(some_promotion(edit rng, "p{i}", step)) }
+  var baskets: List<Basket> = [
+    Basket { id: "small", lines: lines[..1] },
+    Basket { id: "pair", lines: [lines[2], lines[1]] },
+    Basket { id: "large", lines },
+  ]
+  var best_deals = List<BestDeal>()
+  for i in 0..rng.below(4) {
+    basket = baskets[rng.below(3)]
+    price = rng.below(240 * basket.lines.size).round_up(step)
+    best_deals.push(BestDeal {
+      id: "d{i}",
+      basket_id: basket.id,
+      price,
+      window: some_window(edit rng),
+    })
   }
+
+  // The order of the ids mustn't give away the order of the lists.
+  rng.shuffle(edit baskets)
+  rng.shuffle(edit promotions)
+  rng.shuffle(edit best_deals)
+  Festival { products: lines.map(line => line.product), baskets, promotions, best_deals }
 }
 
-fn model_prices(basket: Basket, combination: [Promotion]) -> List<Int> {
+pub fn model_prices(basket: Basket, combination: [Promotion]) -> List<Int> {
   var prices: List<Int> = basket.lines.map(line => line.product.price * line.quantity)
   for promotion in combination {
     var covered = List<Int>()
@@ -104,72 +121,154 @@ fn is_allowed(combination: [Promotion], second: Int) -> Bool {
     and combination.all(promotion => promotion.window.start <= second < promotion.window.end)
 }
 
-// The prices of every combination that's allowed at this second.
-fn model_outcomes(festival: Festival, basket: Basket, second: Int) -> List<List<Int>> {
-  var subsets: List<List<Promotion>> = [[]]
-  for kind in [Kind.presale, :flash, :coupon] {
-    for promotion in festival.promotions.filter(each => each.kind == kind) {
-      longer = subsets.map(subset => copy subset + [promotion])
-      subsets.append(longer)
+// Every combination that's allowed at this second. The shorter ones come first, and then those with
+// the earlier promotions.
+fn allowed_combinations(festival: Festival, second: Int) -> List<List<Promotion>> {
+  in_order = [Kind.presale, :flash, :coupon].flat_map(
+    kind => festival.promotions.filter(promotion => promotion.kind == kind)
+  )
+  var subsets: List<List<Int>> = [[]]
+  for i in 0..in_order.size {
+    longer = subsets.map(subset => copy subset + [i])
+    subsets.append(longer)
+  }
+
+  subsets
+    .sorted_by(subset => (subset.size, copy subset))
+    .map(subset => subset.map(i => in_order[i]))
+    .filter(combination => is_allowed(combination, second))
+}
+
+// A period, in a form that the model and the program can both give.
+data Row { start: Int, end: Int, ids: List<Text>, prices: List<Int> }
+
+fn row_of(period: Period) -> Row {
+  Row {
+    start: period.window.start,
+    end: period.window.end,
+    ids: period.combination.map(offer => offer.id),
+    prices: period.prices.map(price => Int(price)),
+  }
+}
+
+// Follows the first of the combinations with the lowest price, a second at a time.
+fn model_rows(festival: Festival, basket: Basket, price: fn([Int]) -> Int) -> List<Row> {
+  all = festival.promotions.map(p => p.window) + festival.best_deals.map(deal => deal.window)
+  var rows = List<Row>()
+  for second in 0..seconds {
+    if all.all(w => second < w.start) or all.all(w => w.end <= second) { continue }
+    combinations = allowed_combinations(festival, second)
+    best = combinations.sorted_by(combination => price(model_prices(basket, combination)))[0]
+    ids = best.map(promotion => promotion.id)
+    if edit rows.last() is some(last) and last.ids == ids {
+      last.end += 1
+    } else {
+      rows.push(Row { start: second, end: second + 1, ids, prices: model_prices(basket, best) })
     }
   }
 
-  subsets.filter(subset => is_allowed(subset, second)).map(subset => model_prices(basket, subset))
+  rows
 }
 
-fn least(prices: [Int]) -> Int { prices.min() else panic("the empty combination is allowed") }
-
-// Returns the period's prices if it holds the second, after checking that its combination is
-// allowed then and gives those prices.
-fn prices_at(festival: Festival, basket: Basket, period: Period, second: Int) -> List<Int>? {
-  if not period.window.start <= second < period.window.end { return none }
-  combination =
-    period.combination.flat_map(offer => festival.promotions.filter(p => p.id == offer.id))
-  expect is_allowed(combination, second)
-  expect model_prices(basket, combination) == period.prices
-  period.prices.map(price => Int(price))
+fn model_totals(festival: Festival, basket: Basket) -> List<Row> {
+  model_rows(festival, basket, prices => prices.sum())
 }
 
-fn check_second(festival: Festival, found: Audit, basket: Basket, second: Int) {
-  outcomes = model_outcomes(festival, basket, second)
-  lowest = least(outcomes.map(prices => prices.sum()))
-  deal = festival.best_deals[0]
-  all_windows = festival.promotions.map(promotion => promotion.window) + [deal.window]
-  is_in_festival = all_windows.any(w => w.start <= second) and all_windows.any(w => second < w.end)
-  totals = found.timelines
-    .filter(timeline => timeline.basket == basket)
-    .flat_map(timeline => timeline.total)
-    .filter_map(period => (try prices_at(festival, basket, period, second)).sum())
-  expect totals == if is_in_festival { [lowest] } else { [] }
+// `subject` is the id of the product that's below its floor, or of the best deal that's beaten.
+data Finding { basket: Basket, subject: Text, row: Row }
 
-  for i, line in basket.lines {
-    price = least(outcomes.map(prices => prices[i]))
-    breaches = found.breaches
-      .filter(breach => breach.basket == basket and breach.line == i)
-      .filter_map(breach => (try prices_at(festival, basket, breach.period, second))[i])
-    expect breaches == if price < line.product.floor * line.quantity { [price] } else { [] }
+fn by_start(findings: [Finding]) -> List<Finding> {
+  var in_order = List<Finding>()
+  for second in 0..seconds {
+    in_order.append(findings.filter(each => each.row.start == second))
   }
 
-  is_promised = basket.id == deal.basket_id and deal.window.start <= second < deal.window.end
-  undercuts = found.undercuts
-    .filter(undercut => undercut.basket == basket)
-    .filter_map(undercut => (try prices_at(festival, basket, undercut.period, second)).sum())
-  expect undercuts == if is_promised and lowest < deal.price { [lowest] } else { [] }
+  in_order
 }
 
-test "the audit agrees with the model at every second" {
-  var with_breaches = 0, with_undercuts = 0
-  for seed in 0..500 {
+fn model_breaches(festival: Festival) -> List<Finding> {
+  var findings = List<Finding>()
+  for basket in festival.baskets {
+    for i, line in basket.lines {
+      for row in model_rows(festival, basket, prices => prices[i]) {
+        if row.prices[i] < line.product.floor * line.quantity {
+          findings.push(Finding { basket, subject: line.product.id, row })
+        }
+      }
+    }
+  }
+
+  by_start(findings)
+}
+
+fn model_undercuts(festival: Festival) -> List<Finding> {
+  var findings = List<Finding>()
+  for deal in festival.best_deals {
+    for basket in festival.baskets.filter(each => each.id == deal.basket_id) {
+      for row in model_totals(festival, basket) {
+        (start, end) = (max(row.start, deal.window.start), min(row.end, deal.window.end))
+        if start < end and row.prices.sum() < deal.price {
+          findings.push(Finding { basket, subject: deal.id, row: Row { ..row, start, end } })
+        }
+      }
+    }
+  }
+
+  by_start(findings)
+}
+
+fn check_audit(festival: Festival) {
+  found = Audit.of(festival)
+  expect found.timelines.map(timeline => (timeline.basket, timeline.total.map(row_of)))
+    == festival.baskets.map(basket => (basket, model_totals(festival, basket)))
+
+  breaches = found.breaches.map(breach => {
+    subject = breach.basket.lines[breach.line].product.id
+    Finding { basket: breach.basket, subject, row: row_of(breach.period) }
+  })
+
+  expect breaches == model_breaches(festival)
+
+  undercuts = found.undercuts.map(undercut => {
+    Finding { basket: undercut.basket, subject: undercut.deal.id, row: row_of(undercut.period) }
+  })
+
+  expect undercuts == model_undercuts(festival)
+}
+
+const festival_count = 500
+
+test "the audit has the model's periods and findings, in its order" {
+  for seed in 0..festival_count { check_audit(some_festival(u64(seed))) }
+}
+
+// Whether it's ever just their order that decides between two cheapest combinations.
+fn has_tie(festival: Festival, basket: Basket) -> Bool {
+  for second in 0..seconds {
+    ranks = allowed_combinations(festival, second)
+      .map(combination => (model_prices(basket, combination).sum(), combination.size))
+      .sorted()
+    if ranks.size > 1 and ranks[0] == ranks[1] { return true }
+  }
+
+  false
+}
+
+// Otherwise agreeing with the model would show little.
+test "the model's festivals are a real mix" {
+  var with_breaches = 0, with_undercuts = 0, with_two_baskets_undercut = 0, with_ties = 0
+  for seed in 0..festival_count {
     festival = some_festival(u64(seed))
     found = Audit.of(festival)
-    for basket in festival.baskets {
-      for second in -1..=seconds { check_second(festival, found, basket, second) }
-    }
-
     if not found.breaches.is_empty() { with_breaches += 1 }
     if not found.undercuts.is_empty() { with_undercuts += 1 }
+    if Set.of(found.undercuts.map(each => each.basket.id)).size > 1 {
+      with_two_baskets_undercut += 1
+    }
+
+    if festival.baskets.any(basket => has_tie(festival, basket)) { with_ties += 1 }
   }
 
-  // The festivals have to be a real mix, or agreeing would show little.
   expect 100 < with_breaches < 450 and 100 < with_undercuts < 450
+  expect with_two_baskets_undercut > 30 and with_ties > 30
 }
