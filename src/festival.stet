@@ -1,5 +1,6 @@
 // A festival's products, sample baskets, promotions and best deals, once they've been checked.
 import ./discounts { Discount, Fen, Offer }
+import ./rules
 import ./windows { Window }
 
 pub data Festival {
@@ -36,6 +37,8 @@ pub data BestDeal { id: Text, basket_id: Text, price: Fen, window: Window }
 pub fn Line.floor(self) -> Fen { @product.floor * @quantity }
 
 pub fn Basket.list_prices(self) -> List<Fen> {
+  claim result == rules.list_prices_of(self)
+
   @lines.map(line => line.product.price * line.quantity)
 }
 
@@ -44,6 +47,8 @@ pub fn Promotion.covers(self, product: Product) -> Bool {
 }
 
 pub fn Promotion.offer_for(self, basket: Basket) -> Offer {
+  claim result == rules.offer_of(self, basket)
+
   units: List<Size> =
     basket.lines.map(line => if @covers(line.product) { line.quantity } else { 0 })
   Offer { id: @id, groups: @groups, min_spend: @min_spend, discount: @discount, units }
