@@ -1,7 +1,10 @@
 // The terms in which the claims state NOTES.md's rules. They describe the festival as it was read,
 // and call none of the code that they judge. `picks` are positions in its list of promotions.
-import ./discounts { Offer }
+import ./discounts { Offer, prices_after }
 import ./festival { Basket, Line, Promotion }
+import ./search { price_for, replay, whole_basket }
+import ./timeline { Period, Timeline }
+import ./windows { Window }
 
 pub spec fn list_prices_of(basket: Basket) -> [Int] {
   basket.lines.map(line => line.product.price * line.quantity)
@@ -51,4 +54,109 @@ pub spec fn is_in_order(promotions: [Promotion], picks: [Int]) -> Bool {
     0 <= picks[j] < promotions.size
       and every i in 0..j { applies_before(promotions, picks[i], picks[j]) }
   }
+}
+
+pub spec fn is_during(second: Int, window: Window) -> Bool { window.start <= second < window.end }
+
+// A shopper could use these promotions together at that second: each is open, and no two are in
+// the same exclusive group.
+pub spec fn is_allowed(promotions: [Promotion], picks: [Int], second: Int) -> Bool {
+  is_in_order(promotions, picks) and every j in 0..picks.size {
+    is_during(second, promotions[picks[j]].window) and every i in 0..j {
+      every group in promotions[picks[i]].groups { not promotions[picks[j]].groups.has(group) }
+    }
+  }
+}
+
+// The offers are what the picked promotions give the basket, in the same order.
+pub spec fn are_offers_of(
+  offers: [Offer],
+  picks: [Int],
+  basket: Basket,
+  promotions: [Promotion],
+) -> Bool {
+  offers.size == picks.size and every i in 0..picks.size {
+    0 <= picks[i] < promotions.size and offers[i] == offer_of(promotions[picks[i]], basket)
+  }
+}
+
+pub spec fn after_all(offers: [Offer], prices: [Int]) -> [Int] {
+  claim result.size == prices.size
+
+  first = offers.first() else return prices
+  after_all(offers[1..], prices_after(first, prices))
+}
+
+// Applying the listed discounts in order gives the period's prices.
+pub spec fn is_reproducible(period: Period, basket: Basket) -> Bool {
+  period.prices == after_all(period.combination, list_prices_of(basket))
+}
+
+// A shopper could get the period's prices, by its combination, at every one of its seconds.
+pub spec fn is_on_offer(period: Period, basket: Basket, promotions: [Promotion]) -> Bool {
+  is_reproducible(period, basket)
+    and are_offers_of(period.combination, period.picks, basket, promotions)
+    and every second in period.window.start..period.window.end {
+      is_allowed(promotions, period.picks, second)
+    }
+}
+
+// The periods run from `start` to `end` with no gap or overlap, and one only ends where the
+// combination changes.
+pub spec fn is_unbroken(periods: [Period], start: Int, end: Int) -> Bool {
+  last = periods.last() else return start == end
+  periods[0].window.start == start and last.window.end == end and every i in 1..periods.size {
+    periods[i - 1].window.end == periods[i].window.start
+      and periods[i - 1].picks != periods[i].picks
+  }
+}
+
+// Each line's price, if the basket is bought with these promotions.
+pub spec fn prices_with(basket: Basket, promotions: [Promotion], picks: [Int]) -> [Int] {
+  replay(promotions.map(promotion => offer_of(promotion, basket)), list_prices_of(basket), picks)
+}
+
+// No combination that's allowed at that second takes the goal below this price.
+pub spec fn is_unbeaten(
+  price: Int,
+  goal: Int,
+  second: Int,
+  basket: Basket,
+  promotions: [Promotion],
+) -> Bool {
+  every rival: [Int] {
+    if is_allowed(promotions, rival, second) {
+      price <= price_for(goal, prices_with(basket, promotions, rival))
+    }
+  }
+}
+
+// The period has the goal's lowest price, at every one of its seconds.
+pub spec fn is_lowest(period: Period, goal: Int, basket: Basket, promotions: [Promotion]) -> Bool {
+  is_on_offer(period, basket, promotions)
+    and every second in period.window.start..period.window.end {
+      is_unbeaten(price_for(goal, period.prices), goal, second, basket, promotions)
+    }
+}
+
+pub spec fn follows_lowest(
+  periods: [Period],
+  goal: Int,
+  start: Int,
+  end: Int,
+  basket: Basket,
+  promotions: [Promotion],
+) -> Bool {
+  is_unbroken(periods, start, end)
+    and every period in periods { is_lowest(period, goal, basket, promotions) }
+}
+
+// From `start` to `end`, the timeline follows the lowest total and each line's lowest price.
+pub spec fn is_right(timeline: Timeline, promotions: [Promotion], start: Int, end: Int) -> Bool {
+  basket = timeline.basket
+  follows_lowest(timeline.total, whole_basket, start, end, basket, promotions)
+    and timeline.by_line.size == basket.lines.size
+    and every line, periods in timeline.by_line {
+      follows_lowest(periods, line, start, end, basket, promotions)
+    }
 }

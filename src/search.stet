@@ -45,7 +45,9 @@ spec fn all_genuine(lowest: Lowest, offers: [Offer], list_prices: [Int]) -> Bool
 }
 
 // A goal is something that the search lowers: a line's price, or for any other number, the total.
-spec fn price_for(goal: Int, prices: [Int]) -> Int { prices.get(goal) else prices.sum() }
+pub spec fn price_for(goal: Int, prices: [Int]) -> Int { prices.get(goal) else prices.sum() }
+
+pub const whole_basket = -1  // The total, as a goal.
 
 spec fn best_for(goal: Int, lowest: Lowest) -> Int {
   price_for(goal, (lowest.by_line.get(goal) else lowest.total).prices)
