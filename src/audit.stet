@@ -1,7 +1,10 @@
 // Checks a whole festival against its floors and its advertised best deals.
-import ./festival { Basket, BestDeal, Festival }
+part audit_proofs
+
+import ./festival { Basket, BestDeal, Festival, Promotion }
+import ./rules { is_allowed, is_during, is_lowest, is_right, is_unbeaten, is_unbroken, prices_with }
 import ./timeline { Period, Timeline }
-import ./windows
+import ./windows { Window, is_span_of }
 
 pub data Audit {
   timelines: List<Timeline>,
@@ -16,12 +19,98 @@ pub data Breach { basket: Basket, line: Size, period: Period }
 // During the period, its combination makes the basket cheaper than its advertised best deal.
 pub data Undercut { deal: BestDeal, basket: Basket, period: Period }
 
-pub fn Audit.of(festival: Festival) -> Audit {
+pub spec fn is_below_floor(prices: [Int], line: Int, basket: Basket) -> Bool {
+  price = prices.get(line) else return false
+  item = basket.lines.get(line) else return false
+  price < item.product.floor * item.quantity
+}
+
+pub spec fn is_true_breach(breach: Breach, promotions: [Promotion]) -> Bool {
+  is_below_floor(breach.period.prices, breach.line, breach.basket)
+    and is_lowest(breach.period, breach.line, breach.basket, promotions)
+}
+
+// Some combination that's allowed at that second takes the line below its floor.
+pub spec fn can_breach(basket: Basket, line: Int, second: Int, promotions: [Promotion]) -> Bool {
+  any picks: [Int] {
+    is_allowed(promotions, picks, second)
+      and is_below_floor(prices_with(basket, promotions, picks), line, basket)
+  }
+}
+
+pub spec fn has_breach(breaches: [Breach], basket: Basket, line: Int, second: Int) -> Bool {
+  any breach in breaches {
+    breach.basket == basket and breach.line == line and is_during(second, breach.period.window)
+  }
+}
+
+spec fn windows_of(festival: Festival) -> [Window] {
+  festival.promotions.map(promotion => promotion.window)
+    + festival.best_deals.map(deal => deal.window)
+}
+
+fn span_of(festival: Festival) -> Window {
+  claim is_span_of(result, windows_of(festival))
+  claim every promotion in festival.promotions {
+    result.start <= promotion.window.start and promotion.window.end <= result.end
+  }
+
+  claim every deal in festival.best_deals {
+    result.start <= deal.window.start and deal.window.end <= result.end
+  }
+
   promotion_windows = festival.promotions.map(promotion => promotion.window)
-  span = windows.span_of(promotion_windows + festival.best_deals.map(deal => deal.window))
+  windows.span_of(promotion_windows + festival.best_deals.map(deal => deal.window))
     else panic("a festival with no promotions is refused as it's read")
+}
+
+pub fn Audit.of(festival: Festival) -> Audit {
+  // Each basket has a timeline, which is right for all of the festival.
+  claim result.timelines.size == festival.baskets.size
+  claim any whole: Window {
+    is_span_of(whole, windows_of(festival)) and every i, timeline in result.timelines {
+      timeline.basket == festival.baskets[i]
+        and is_right(timeline, festival.promotions, whole.start, whole.end)
+    }
+  }
+
+  // Every breach is real for all of its period.
+  claim every breach in result.breaches {
+    festival.baskets.has(breach.basket) and is_true_breach(breach, festival.promotions)
+  }
+
+  // No breach is missed, at any second. A list price below the floor is refused as it's read.
+  claim every basket in festival.baskets {
+    every line, item in basket.lines {
+      every second: Int {
+        if item.product.floor <= item.product.price
+            and can_breach(basket, line, second, festival.promotions) {
+          has_breach(result.breaches, basket, line, second)
+        }
+      }
+    }
+  }
+
+  claim every i in 1..result.breaches.size {
+    result.breaches[i - 1].period.window.start <= result.breaches[i].period.window.start
+  }
+
+  span = span_of(festival)
   timelines = festival.baskets.map(basket => Timeline.of(basket, festival.promotions, span))
-  breaches = timelines.flat_map(breaches_in).sorted_by(breach => breach.period.window.start)
+  breaches = all_breaches(timelines)
+  prove every i, basket in festival.baskets {
+    every line, item in basket.lines {
+      every second: Int {
+        if item.product.floor <= item.product.price
+            and can_breach(basket, line, second, festival.promotions) {
+          has_breach(breaches, basket, line, second)
+        }
+      }
+    }
+  } by {
+    breach_is_found(breaches, timelines[i], line, second, festival.promotions, span)
+  }
+
   undercuts = festival.best_deals
     .flat_map(deal => undercuts_of(deal, timelines))
     .sorted_by(undercut => undercut.period.window.start)
@@ -30,7 +119,22 @@ pub fn Audit.of(festival: Festival) -> Audit {
 
 pub fn Audit.is_clear(self) -> Bool { @breaches.is_empty() and @undercuts.is_empty() }
 
+fn all_breaches(timelines: [Timeline]) -> List<Breach> {
+  claim every timeline in timelines { has_breaches_of(result, timeline) }
+
+  timelines.flat_map(breaches_in).sorted_by(breach => breach.period.window.start)
+}
+
 fn breaches_in(timeline: Timeline) -> List<Breach> {
+  claim every breach in result {
+    breach.basket == timeline.basket
+      and is_below_floor(breach.period.prices, breach.line, breach.basket)
+      and timeline.by_line.get(breach.line) is some(periods)
+      and periods.has(breach.period)
+  }
+
+  claim has_breaches_of(result, timeline)
+
   var breaches = List<Breach>()
   for line, periods in timeline.by_line {
     for period in periods {

@@ -17,12 +17,17 @@ pub fn Window.overlap(self, other: Window) -> Window? {
   if start < end { Window { start, end } } else { none }
 }
 
+// The span runs from the windows' first start to their last end.
+pub spec fn is_span_of(span: Window, windows: [Window]) -> Bool {
+  (every window in windows { span.start <= window.start and window.end <= span.end })
+    and (any window in windows { window.start == span.start })
+    and (any window in windows { window.end == span.end })
+}
+
 // Returns the shortest window that holds all of these, or none if there are none.
 pub fn span_of(windows: [Window]) -> Window? {
   claim (result is none) == windows.is_empty()
-  claim if result is some(span) {
-    every window in windows { span.start <= window.start and window.end <= span.end }
-  }
+  claim if result is some(span) { is_span_of(span, windows) }
 
   var span = try windows.first()
   for window in windows {

@@ -1,0 +1,52 @@
+// Shows that looking at a timeline's periods misses no second and no combination.
+part of audit
+
+spec fn has_breaches_of(breaches: [Breach], timeline: Timeline) -> Bool {
+  every line, periods in timeline.by_line {
+    every period in periods {
+      if is_below_floor(period.prices, line, timeline.basket) {
+        any breach in breaches {
+          breach.basket == timeline.basket and breach.line == line and breach.period == period
+        }
+      }
+    }
+  }
+}
+
+proof fn second_has_period(periods: [Period], start: Int, end: Int, second: Int) {
+  require is_unbroken(periods, start, end) and start <= second < end
+  claim any period in periods { is_during(second, period.window) }
+
+  if second >= periods[0].window.end {
+    second_has_period(periods[1..], periods[0].window.end, end, second)
+  }
+}
+
+proof fn breach_is_found(
+  breaches: [Breach],
+  timeline: Timeline,
+  line: Int,
+  second: Int,
+  promotions: [Promotion],
+  span: Window,
+) {
+  require is_right(timeline, promotions, span.start, span.end)
+    and has_breaches_of(breaches, timeline)
+  require every promotion in promotions {
+    span.start <= promotion.window.start and promotion.window.end <= span.end
+  }
+
+  require timeline.basket.lines.get(line) is some(item) and item.product.floor <= item.product.price
+  require can_breach(timeline.basket, line, second, promotions)
+  claim has_breach(breaches, timeline.basket, line, second)
+
+  // The list price is no breach, so some promotion is open, and the second is in the span.
+  basket = timeline.basket
+  prove not is_below_floor(prices_with(basket, promotions, []), line, basket)
+  prove is_during(second, span)
+  second_has_period(timeline.by_line[line], span.start, span.end, second)
+  period = timeline.by_line[line].first_where(each => is_during(second, each.window)) else return
+  prove is_lowest(period, line, basket, promotions)
+  prove is_unbeaten(period.prices[line], line, second, basket, promotions)
+  prove is_below_floor(period.prices, line, basket)
+}
