@@ -3,6 +3,7 @@ part audit_proofs
 
 import ./festival { Basket, BestDeal, Festival, Promotion }
 import ./rules { is_allowed, is_during, is_lowest, is_right, is_unbeaten, is_unbroken, prices_with }
+import ./search { whole_basket }
 import ./timeline { Period, Timeline }
 import ./windows { Window, is_span_of }
 
@@ -41,6 +42,29 @@ pub spec fn can_breach(basket: Basket, line: Int, second: Int, promotions: [Prom
 pub spec fn has_breach(breaches: [Breach], basket: Basket, line: Int, second: Int) -> Bool {
   any breach in breaches {
     breach.basket == basket and breach.line == line and is_during(second, breach.period.window)
+  }
+}
+
+pub spec fn is_true_undercut(undercut: Undercut, promotions: [Promotion]) -> Bool {
+  Undercut { deal, basket, period } = undercut
+  basket.id == deal.basket_id
+    and deal.window.start <= period.window.start
+    and period.window.end <= deal.window.end
+    and period.prices.sum() < deal.price
+    and is_lowest(period, whole_basket, basket, promotions)
+}
+
+// The deal is advertised at that second, and some combination that's allowed then costs less.
+pub spec fn can_beat(deal: BestDeal, basket: Basket, second: Int, promotions: [Promotion]) -> Bool {
+  is_during(second, deal.window) and any picks: [Int] {
+    is_allowed(promotions, picks, second)
+      and prices_with(basket, promotions, picks).sum() < deal.price
+  }
+}
+
+pub spec fn has_undercut(undercuts: [Undercut], deal: BestDeal, second: Int) -> Bool {
+  any undercut in undercuts {
+    undercut.deal == deal and is_during(second, undercut.period.window)
   }
 }
 
@@ -91,6 +115,27 @@ pub fn Audit.of(festival: Festival) -> Audit {
     }
   }
 
+  // Likewise for the best deals. Two baskets with the same id are refused as they're read.
+  claim every undercut in result.undercuts {
+    festival.best_deals.has(undercut.deal)
+      and festival.baskets.has(undercut.basket)
+      and is_true_undercut(undercut, festival.promotions)
+  }
+
+  claim every deal in festival.best_deals {
+    festival.baskets.find_where(basket => basket.id == deal.basket_id) is some(at)
+      and every second: Int {
+        if can_beat(deal, festival.baskets[at], second, festival.promotions) {
+          has_undercut(result.undercuts, deal, second)
+        }
+      }
+  }
+
+  // Findings are listed by when they start.
+  claim every i in 1..result.undercuts.size {
+    result.undercuts[i - 1].period.window.start <= result.undercuts[i].period.window.start
+  }
+
   claim every i in 1..result.breaches.size {
     result.breaches[i - 1].period.window.start <= result.breaches[i].period.window.start
   }
@@ -111,9 +156,33 @@ pub fn Audit.of(festival: Festival) -> Audit {
     breach_is_found(breaches, timelines[i], line, second, festival.promotions, span)
   }
 
-  undercuts = festival.best_deals
-    .flat_map(deal => undercuts_of(deal, timelines))
-    .sorted_by(undercut => undercut.period.window.start)
+  undercuts = all_undercuts(festival.best_deals, timelines)
+  prove every undercut in undercuts {
+    every timeline in timelines {
+      if is_cut_from(undercut, timeline) { is_true_undercut(undercut, festival.promotions) }
+    }
+  } by {
+    undercut_is_true(undercut, timeline, festival.promotions, span)
+  }
+
+  prove every deal in festival.best_deals {
+    festival.baskets.find_where(basket => basket.id == deal.basket_id)
+      == timelines.find_where(each => each.basket.id == deal.basket_id)
+  }
+
+  prove every deal in festival.best_deals {
+    every at, timeline in timelines {
+      every second: Int {
+        if has_undercuts_of(undercuts, deal, timeline)
+            and can_beat(deal, festival.baskets[at], second, festival.promotions) {
+          has_undercut(undercuts, deal, second)
+        }
+      }
+    }
+  } by {
+    undercut_is_found(undercuts, timeline, deal, second, festival.promotions, span)
+  }
+
   Audit { timelines, breaches, undercuts, unchecked: unchecked_products(festival) }
 }
 
@@ -147,7 +216,28 @@ fn breaches_in(timeline: Timeline) -> List<Breach> {
   breaches
 }
 
+fn all_undercuts(deals: [BestDeal], timelines: [Timeline]) -> List<Undercut> {
+  claim every undercut in result {
+    deals.has(undercut.deal) and any timeline in timelines { is_cut_from(undercut, timeline) }
+  }
+
+  claim every deal in deals {
+    timelines.find_where(each => each.basket.id == deal.basket_id) is some(at)
+      and has_undercuts_of(result, deal, timelines[at])
+  }
+
+  deals
+    .flat_map(deal => undercuts_of(deal, timelines))
+    .sorted_by(undercut => undercut.period.window.start)
+}
+
 fn undercuts_of(deal: BestDeal, timelines: [Timeline]) -> List<Undercut> {
+  claim timelines.find_where(each => each.basket.id == deal.basket_id) is some(at)
+    and has_undercuts_of(result, deal, timelines[at])
+    and every undercut in result {
+      undercut.deal == deal and is_cut_from(undercut, timelines[at])
+    }
+
   timeline = timelines.first_where(each => each.basket.id == deal.basket_id)
     else panic("a deal for an unknown basket is refused as it's read")
   timeline.total.filter(period => period.prices.sum() < deal.price).filter_map(period => {
