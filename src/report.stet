@@ -3,6 +3,7 @@ import unicode
 import ./audit { Audit, Breach, Undercut }
 import ./discounts { Discount, Fen, Offer }
 import ./festival { Basket, Line }
+import ./rules { after_all, is_reproducible }
 import ./timeline { Period, Timeline }
 import ./times
 import ./windows { Window }
@@ -10,6 +11,9 @@ import ./windows { Window }
 type Percent = Decimal(2)
 
 pub fn text(audit: Audit) -> Text {
+  proved require every breach in audit.breaches { is_reproducible(breach.period, breach.basket) }
+  proved require every each in audit.undercuts { is_reproducible(each.period, each.basket) }
+
   sections = [
     "Times are Beijing time (+08:00). A period stops as its \"until\" second begins.\n",
     section("PRICE TIMELINES", audit.timelines.map(timeline_text)),
@@ -52,34 +56,63 @@ fn timeline_text(timeline: Timeline) -> Text {
 }
 
 fn breach_text(breach: Breach) -> Text {
+  proved require is_reproducible(breach.period, breach.basket)
+
+  // The sentence gives a price of the period whose table follows it.
+  claim before finding_text(sentence, _, period) {
+    period == breach.period and sentence.contains(costs_text(period.prices[breach.line]))
+  }
+
   line = breach.basket.lines[breach.line]
   price = breach.period.prices[breach.line]
-  finding = "In \"{breach.basket.id}\", {line_text(line)} costs {yuan(price)}, "
+  finding = "In \"{breach.basket.id}\", {line_text(line)} {costs_text(price)}, "
     + "which is {yuan(line.floor() - price)} below its floor of {yuan(line.floor())}.\n"
   finding_text(finding, breach.basket, breach.period)
 }
 
 fn undercut_text(undercut: Undercut) -> Text {
+  proved require is_reproducible(undercut.period, undercut.basket)
+  claim before finding_text(sentence, _, period) {
+    period == undercut.period and sentence.contains(costs_text(period.prices.sum()))
+  }
+
   deal = undercut.deal
   price = undercut.period.prices.sum()
-  finding = "\"{deal.basket_id}\" costs {yuan(price)}, which is {yuan(deal.price - price)} "
+  finding = "\"{deal.basket_id}\" {costs_text(price)}, which is {yuan(deal.price - price)} "
     + "below the {yuan(deal.price)} advertised as \"{deal.id}\".\n"
   finding_text(finding, undercut.basket, undercut.period)
 }
 
+fn costs_text(price: Fen) -> Text { "costs {yuan(price)}" }
+
 fn finding_text(finding: Str, basket: Basket, period: Period) -> Text {
-  window_text(period.window) + indented(finding + working(basket, period.combination))
+  proved require is_reproducible(period, basket)
+
+  window_text(period.window) + indented(finding + working(basket, period))
 }
 
 // A table of each line's price after each discount, so that a reader can check it by hand.
-fn working(basket: Basket, combination: [Offer]) -> Text {
+fn working(basket: Basket, period: Period) -> Text {
+  proved require is_reproducible(period, basket)
+
+  // It has a row for each discount, and the last row shows the period's prices and their total.
+  claim before unicode.format_table(rows: cells) {
+    cells.size == period.combination.size + 2
+      and cells[cells.size - 1][2..] == price_cells(period.prices)
+  }
+
   var prices = basket.list_prices()
   var heading: List<Text> = ["after", "discount"], alignments: List<unicode.Align> = [:left, :left]
   heading.append(basket.lines.map(line_text) + ["total"])
   alignments.grow_to(heading.size, :right)
 
   var rows: List<List<Text>> = [heading, working_row("(list price)", "", prices)]
-  for offer in combination {
+  for done, offer in period.combination {
+    invariant after_all(period.combination[done..], prices) == period.prices
+    invariant rows.size == done + 2
+      and rows[done + 1].size >= 2
+      and rows[done + 1][2..] == price_cells(prices)
+
     prices = offer.apply(prices)
     rows.push(working_row(offer.id, terms_text(offer), prices))
   }
@@ -89,9 +122,11 @@ fn working(basket: Basket, combination: [Offer]) -> Text {
 
 fn working_row(id: Str, terms: Str, prices: [Fen]) -> List<Text> {
   var row: List<Text> = [id, terms]
-  row.append(prices.map(yuan) + [yuan(prices.sum())])
+  row.append(price_cells(prices))
   row
 }
+
+fn price_cells(prices: [Fen]) -> List<Text> { prices.map(yuan) + [yuan(prices.sum())] }
 
 fn terms_text(offer: Offer) -> Text {
   discount = discount_text(offer.discount)
