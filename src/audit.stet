@@ -2,7 +2,9 @@
 part audit_proofs
 
 import ./festival { Basket, BestDeal, Festival, Promotion }
-import ./rules { is_allowed, is_during, is_lowest, is_right, is_unbeaten, is_unbroken, prices_with }
+import ./rules {
+  is_allowed, is_checked, is_during, is_lowest, is_right, is_unbeaten, is_unbroken, prices_with,
+}
 import ./search { whole_basket }
 import ./timeline { Period, Timeline }
 import ./windows { Window, is_span_of }
@@ -68,6 +70,20 @@ pub spec fn has_undercut(undercuts: [Undercut], deal: BestDeal, second: Int) -> 
   }
 }
 
+// At no second can a sample basket breach a floor or beat one of its best deals.
+pub spec fn is_safe(festival: Festival) -> Bool {
+  every basket in festival.baskets {
+    every second: Int {
+      (every line in 0..basket.lines.size {
+        not can_breach(basket, line, second, festival.promotions)
+      })
+        and every deal in festival.best_deals {
+          deal.basket_id != basket.id or not can_beat(deal, basket, second, festival.promotions)
+        }
+    }
+  }
+}
+
 spec fn windows_of(festival: Festival) -> [Window] {
   festival.promotions.map(promotion => promotion.window)
     + festival.best_deals.map(deal => deal.window)
@@ -89,6 +105,9 @@ fn span_of(festival: Festival) -> Window {
 }
 
 pub fn Audit.of(festival: Festival) -> Audit {
+  // It never gives a false all-clear.
+  claim if is_checked(festival) and result.is_clear() { is_safe(festival) }
+
   // Each basket has a timeline, which is right for all of the festival.
   claim result.timelines.size == festival.baskets.size
   claim any whole: Window {

@@ -3,6 +3,7 @@
 import json { Json }
 import ./discounts { Discount, Fen }
 import ./festival { Basket, BestDeal, Festival, Kind, Line, Product, Promotion, Quantity }
+import ./rules { is_checked }
 import ./times
 import ./windows { Window }
 
@@ -52,6 +53,8 @@ fn is_printable_name(name: Str) -> Bool {
 
 // A file may name a product or a basket from any other file, whether that comes before it or after.
 pub fn read(sources: [Source]) -> Festival {
+  claim if succeeds { is_checked(result) }
+
   files = sources.map(source => (source.name, decode(source)))
   var festival = Festival { products: [], baskets: [], promotions: [] }
   for (name, file) in files {
@@ -94,6 +97,8 @@ fn at_entry(file_name: Str, noun: Str, id: Str, add: fn() fails InputError) {
 }
 
 fn add_product(edit festival: Festival, entry: ProductJson) {
+  claim if is_checked(old festival) { is_checked(festival) }
+
   if festival.products.any(other => other.id == entry.id) { fail problem("is listed twice") }
   if entry.floor > entry.price { fail problem("its floor is above its price") }
   festival.products.push(Product {
@@ -104,6 +109,8 @@ fn add_product(edit festival: Festival, entry: ProductJson) {
 }
 
 fn add_basket(edit festival: Festival, entry: BasketJson) {
+  claim if is_checked(old festival) { is_checked(festival) }
+
   if festival.baskets.any(other => other.id == entry.id) { fail problem("is listed twice") }
   if entry.items.is_empty() { fail problem("has no items") }
 

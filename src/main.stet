@@ -4,7 +4,7 @@
 import cli
 import io
 import system
-import ./audit { Audit }
+import ./audit { Audit, is_safe }
 import ./input { InputError, Source }
 import ./report
 
@@ -27,6 +27,23 @@ fn read_source(file: cli.File) -> Source {
 }
 
 fn main() -> u8 {
+  // It exits with 0 only if no shopper could breach a floor or beat a best deal in what it read.
+  claim if result == 0 {
+    every input.read(_) returned given { is_safe(given) }
+  }
+
+  // It exits with 1 only for a finding.
+  claim if result == 1 {
+    last Audit.of(_) returned found and found.breaches.size + found.undercuts.size > 0
+  }
+
+  // What it writes is the report of the audit of what it read.
+  claim before Audit.of(given) { last input.read(_) returned given }
+  claim before report.text(found) { last Audit.of(_) returned found }
+  claim before io.write_stdout(bytes) {
+    last report.text(_) returned written and bytes == written.bytes
+  }
+
   options = cli.read<Options>("overlaps") catch e { return cli.report(e) }
   festival = input.read(options.files.map(read_source)) catch e {
     return io.report(bad_input, "overlaps: {system.unquoted_line(e.message)}")

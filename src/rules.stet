@@ -1,10 +1,20 @@
 // The terms in which the claims state NOTES.md's rules. They describe the festival as it was read,
 // and call none of the code that they judge. `picks` are positions in its list of promotions.
 import ./discounts { Offer, prices_after }
-import ./festival { Basket, Line, Promotion }
+import ./festival { Basket, Festival, Line, Promotion }
 import ./search { price_for, replay, whole_basket }
 import ./timeline { Period, Timeline }
 import ./windows { Window }
+
+// What the audit's claims need of a festival: no list price is below its floor, and an id names
+// just one basket.
+pub spec fn is_checked(festival: Festival) -> Bool {
+  (every product in festival.products { product.floor <= product.price })
+    and every j, basket in festival.baskets {
+      (every line in basket.lines { line.product.floor <= line.product.price })
+        and every i in 0..j { festival.baskets[i].id != basket.id }
+    }
+}
 
 pub spec fn list_prices_of(basket: Basket) -> [Int] {
   basket.lines.map(line => line.product.price * line.quantity)
