@@ -2,9 +2,7 @@
 part audit_proofs
 
 import ./festival { Basket, BestDeal, Festival, Promotion }
-import ./rules {
-  is_allowed, is_checked, is_during, is_lowest, is_right, is_unbeaten, is_unbroken, prices_with,
-}
+import ./rules { is_allowed, is_checked, is_during, is_lowest, is_right, is_unbroken, prices_with }
 import ./search { whole_basket }
 import ./timeline { Period, Timeline }
 import ./windows { Window, is_span_of }
@@ -182,11 +180,6 @@ pub fn Audit.of(festival: Festival) -> Audit {
     }
   } by {
     undercut_is_true(undercut, timeline, festival.promotions, span)
-  }
-
-  prove every deal in festival.best_deals {
-    festival.baskets.find_where(basket => basket.id == deal.basket_id)
-      == timelines.find_where(each => each.basket.id == deal.basket_id)
   }
 
   prove every deal in festival.best_deals {

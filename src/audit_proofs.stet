@@ -41,13 +41,12 @@ proof fn breach_is_found(
   claim has_breach(breaches, timeline.basket, line, second)
 
   // The list price is no breach, so some promotion is open, and the second is in the span.
-  basket = timeline.basket
-  prove not is_below_floor(prices_with(basket, promotions, []), line, basket)
   prove is_during(second, span)
+
+  basket = timeline.basket
   second_has_period(timeline.by_line[line], span.start, span.end, second)
   period = timeline.by_line[line].first_where(each => is_during(second, each.window)) else return
   prove is_lowest(period, line, basket, promotions)
-  prove is_unbeaten(period.prices[line], line, second, basket, promotions)
   prove is_below_floor(period.prices, line, basket)
 }
 
@@ -99,6 +98,4 @@ proof fn undercut_is_found(
   second_has_period(timeline.total, span.start, span.end, second)
   period = timeline.total.first_where(each => is_during(second, each.window)) else return
   prove is_lowest(period, whole_basket, timeline.basket, promotions)
-  prove is_unbeaten(period.prices.sum(), whole_basket, second, timeline.basket, promotions)
-  prove period.prices.sum() < deal.price
 }

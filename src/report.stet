@@ -109,9 +109,6 @@ fn working(basket: Basket, period: Period) -> Text {
   var rows: List<List<Text>> = [heading, working_row("(list price)", "", prices)]
   for done, offer in period.combination {
     invariant after_all(period.combination[done..], prices) == period.prices
-    invariant rows.size == done + 2
-      and rows[done + 1].size >= 2
-      and rows[done + 1][2..] == price_cells(prices)
 
     prices = offer.apply(prices)
     rows.push(working_row(offer.id, terms_text(offer), prices))

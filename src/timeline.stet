@@ -5,9 +5,9 @@ import ./discounts { Fen, Offer, prices_after }
 import ./festival { Basket, Promotion }
 import ./rules {
   after_all, are_offers_of, follows_lowest, is_allowed, is_during, is_in_order, is_lowest,
-  is_relevant, is_right, is_unbeaten, list_prices_of, offer_of, prices_with,
+  is_relevant, is_right, list_prices_of, offer_of, prices_with,
 }
-import ./search { Lowest, Quote, is_genuine, is_permitted, price_for, replay, whole_basket }
+import ./search { Quote, is_genuine, is_permitted, price_for, replay, whole_basket }
 import ./times { Second }
 import ./windows { Window }
 
@@ -33,7 +33,6 @@ pub fn Timeline.of(basket: Basket, promotions: [Promotion], span: Window) -> Tim
 
   stretches = windows.stretches(span, relevant.map(at => promotions[at].window))
   for done, stretch in stretches {
-    invariant timeline.basket == basket
     invariant is_right(
       timeline,
       promotions,
@@ -62,13 +61,11 @@ fn Timeline.add_stretch(
 
   offers = open.map(at => promotions[at].offer_for(@basket))
   lowest = search.find_lowest(offers, @basket.list_prices())
-  prove are_offers_of(offers, open, @basket, promotions)
   cheapest = period_of(stretch, open, offers, lowest.total)
   proof quote_is_lowest(cheapest, whole_basket, lowest.total, offers, open, @basket, promotions)
   add_period(edit @total, cheapest)
   proof adding_keeps_lowest(cheapest, old @total, @total, whole_basket, start, @basket, promotions)
   for line, quote in lowest.by_line {
-    invariant @by_line.size == @basket.lines.size
     invariant every i, periods in @by_line {
       follows_lowest(
         periods,

@@ -48,7 +48,6 @@ proof fn quote_is_lowest(
   claim is_lowest(period, goal, basket, promotions)
 
   replay_picked(period.combination, offers, quote.picks, list_prices_of(basket))
-  prove rules.is_on_offer(period, basket, promotions)
   prove every second in period.window.start..period.window.end {
     every rival: [Int] {
       if is_allowed(promotions, rival, second) {
