@@ -1,3 +1,5 @@
+import ./model { some_festival }
+
 const shop = `
   {
     "products": [{"id": "serum", "price": 329.9, "floor": 199}],
@@ -76,6 +78,23 @@ test "entries that don't fit together are refused by name" {
     == `1.json: basket "pair": costs too much to add up`
 }
 
+test "a mistake after an entry's first item is refused" {
+  expect refusal_with(`["serum"]`, `["serum", "mask"]`)
+    == `2.json: promotion "sale": there's no product "mask"`
+
+  // Each line fits in 64 bits, and their total doesn't.
+  costly = `
+    {"products": [{"id": "gold", "price": 92233720368547758, "floor": 0}],
+     "baskets": [{"id": "both", "items": {"serum": 1, "gold": 1}}]}
+    `
+  expect refusal([shop, sale, costly]) == `3.json: basket "both": costs too much to add up`
+}
+
+test "a repeated key is refused, and doesn't replace the first" {
+  field = each(`"serum": 2`, `"floor": 199`, `"ends": "1970-01-01"`, `"groups": ["price"]`)
+  expect refusal_with(field, "{field}, {field}").ends_with("appears twice")
+}
+
 test "a bad window is refused" {
   expect refusal_with("01-01 08:00", "02-30")
     == `2.json: promotion "sale": "1970-02-30" isn't on the calendar`
@@ -116,4 +135,64 @@ test "a value that's out of range or misspelled is refused with its place" {
     (`"off_each": 30`, `"off_every": {"spend": 0, "off": 5}`, "promotions[0].discount"),
   )
   expect refusal_with(good, bad).contains(place)
+}
+
+fn object(fields: Str) -> Text { "\{{fields}}" }
+fn quoted(names: [Text]) -> Text { names.map(name => "'{name}'").join(", ") }
+fn decimal(hundredths: Int) -> Text { "{hundredths / 100}.{(hundredths % 100).zero_pad(2)}" }
+
+fn window_fields(window: Window) -> Text {
+  "'starts': '1970-01-01 08:00:{window.start.zero_pad(2)}', "
+    + "'ends': '1970-01-01T00:00:{window.end.zero_pad(2)}Z'"
+}
+
+fn promotion_fields(promotion: Promotion) -> Text {
+  discount = object(match promotion.discount {
+    :percent_off(points) => "'percent_off': {decimal(points)}"
+    :off_each(amount) => "'off_each': {decimal(amount)}"
+    :price_each(amount) => "'price_each': {decimal(amount)}"
+    :off_total(amount) => "'off_total': {decimal(amount)}"
+    :off_every(spend, off) =>
+      "'off_every': " + object("'spend': {decimal(spend)}, 'off': {decimal(off)}")
+  })
+
+  products = if promotion.products is some(ids) { "'products': [{quoted(ids)}], " } else { "" }
+  "'id': '{promotion.id}', 'kind': '{promotion.kind.name}', {window_fields(promotion.window)}, "
+    + "'groups': [{quoted(promotion.groups)}], {products}"
+    + "'min_spend': {decimal(promotion.min_spend)}, 'discount': {discount}"
+}
+
+// Writes the festival as eight files, with half of one list in each.
+fn files_of(festival: Festival) -> List<Text> {
+  deals = festival.best_deals.map(deal => {
+    "'id': '{deal.id}', 'basket': '{deal.basket_id}', 'price': {decimal(deal.price)}, "
+      + window_fields(deal.window)
+  })
+
+  baskets = festival.baskets.map(basket => {
+    items = basket.lines.map(line => "'{line.product.id}': {line.quantity}").join(", ")
+    "'id': '{basket.id}', 'items': {object(items)}"
+  })
+
+  products = festival.products.map(product => {
+    "'id': '{product.id}', 'price': {decimal(product.price)}, 'floor': {decimal(product.floor)}"
+  })
+
+  promotions = festival.promotions.map(promotion_fields)
+  halves("best_deals", deals)
+    + halves("promotions", promotions)
+    + halves("baskets", baskets)
+    + halves("products", products)
+}
+
+fn halves(list: Str, entries: [Text]) -> List<Text> {
+  middle = entries.size / 2
+  [entries[..middle], entries[middle..]].map(
+    half => object("'{list}': [{half.map(fields => object(fields)).join(", ")}]").replace("'", "\"")
+  )
+}
+
+test "a festival that's spread over several files is read back whole, and in order" (seed: u64) {
+  festival = some_festival(seed)
+  expect read_texts(files_of(festival).map(text => text[..])) == festival
 }
