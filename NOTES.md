@@ -8,6 +8,7 @@ SPEC.md is silent on these. Each has the answer that the program uses today.
 - **Is a minimum spend judged before or after the earlier discounts?** After. A platform that judges every coupon on the same starting price would allow more combinations.
 - **What is "the advertised best deal"?** A promise that a basket won't cost less than a stated price during a stated window. Matching the price doesn't beat it.
 - **Does a basket-wide coupon count against a cosmetic's floor?** Yes, by that cosmetic's share of it.
+- **Should an offset that looks like a range be refused?** It's read as an offset: `2026-11-11 10:00-12:00` is 10:00 at UTC−12, which is 06:00 the next day in Beijing, and `2026-11-11 -12` is that day at UTC−12. Only `2026-11-11-12` and `2026年11月11日-12`, with no time and no space, are refused. If no team works west of UTC, refusing negative offsets would be safer.
 
 ## Rules that must always hold
 1. Promotions in the same exclusive group are never combined.
@@ -20,13 +21,14 @@ SPEC.md is silent on these. Each has the answer that the program uses today.
 ## Other rules
 - A line breaches if it costs less than its floor times its quantity. The floor itself is allowed.
 - A breach shows the combination that takes that line lowest, which needn't be the timeline's cheapest basket. Milder combinations that also breach aren't listed.
-- Of two combinations with the same price, the shorter is shown, or else the one with the earlier promotions.
-- A period lasts as long as its combination stays the same. Findings are listed by when they start.
+- Of two combinations with the same price, the shorter is shown, or else the one whose promotions apply earlier.
+- A period lasts as long as its combination stays the same. Findings are listed by when they start, and then in the order of their baskets and lines, or of their best deals.
 - Timelines run from the first start to the last end of any promotion or best deal.
 - A best deal that's above the list price is beaten by the list price.
 - An exclusive group holds for the whole basket, even if its promotions cover different products. A promotion may be in several groups.
 - Ids and groups are matched exactly, including case and spaces.
 - A product that's in no basket is named at the end of the report, and doesn't change the exit code.
-- The first mistake in the input stops the run, with no report. That includes an unknown field or id, a repeated id, a floor above its price, an empty basket or product list, a window that doesn't end after it starts, a basket whose total overflows 64 bits, and having no baskets or no promotions.
+- The first mistake in the input stops the run, with no report. That includes an unknown field or id, a repeated id or key, a floor above its price, an empty basket or product list, a window that doesn't end after it starts, a basket whose total overflows 64 bits, and having no baskets or no promotions.
 - A time is refused if its year hasn't four digits, its minutes or seconds haven't two, it isn't on the calendar (31 November, a 60th second), or it has a zone name such as CST or an offset beyond 14 hours.
+- Blanks are ignored around a time and before its month or day, as in `2026年 11月 11日`.
 - A presale has one window, which is when its price can be had. Deposits aren't followed from an earlier window.
