@@ -196,6 +196,15 @@ test "bad input exits with 2, and prints no report" with scenarios {
   })
 }
 
+// At UTC−2 the flash sale would open after the presale had closed, and hide their breach.
+test "a range of hours is refused, and isn't read as an offset" with scenarios {
+  with_tool(() => {
+    write_file("range", sales.replace("2026-11-10T16:00:00Z", "2026-11-10 20:00-02:00"))
+    result = run_command("shop range")
+    expect result.exit_code == 2 and result.stdout.is_empty()
+  })
+}
+
 test "a report that can't be written exits with 3" with scenarios {
   with_tool(() => {
     process = start_command("shop sales")
