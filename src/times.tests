@@ -98,6 +98,45 @@ test "a malformed offset is refused" {
 
 type OffsetMinutes = Int where -840 <= it <= 840
 
+type MinuteOfDay = Int where 0 <= it <= 24 * 60
+
+// Runs the test once with a leading zero, and once without.
+fn each_clock(minutes: MinuteOfDay) -> Text {
+  "{(minutes / 60).zero_pad(each(1, 2))}:{(minutes % 60).zero_pad(2)}"
+}
+
+fn each_dash() -> Text { each("-", " -", " - ", "~", "–", "至") }
+
+// A schedule has other uses for a sign than an offset. Reading one as an offset would move the
+// promotion by hours, without a word.
+test "a range of hours is refused" (from: MinuteOfDay, until: MinuteOfDay) {
+  end = each(each_clock(until), "{until / 60}")
+  expect parse("2026-11-11 {each_clock(from)}{each_dash()}{end}", :start) fails _
+}
+
+test "a range of days is refused" {
+  expect parse("{each_form(2026, 11, 1)}{each_dash()}{each(2..31)}", :start) fails _
+}
+
+test "a time that's marked as the next day's is refused" {
+  clock = each("2:00", "02:00", "02:00:00")
+  expect parse("{singles_day()} {clock}{each("+1", " +1", "(+1)")}", :end) fails _
+}
+
+test "every offset can be stated in ways that have no other meaning" (offset: OffsetMinutes) {
+  sign = if offset < 0 { "-" } else { "+" }
+  (hours, minutes) = ((offset.abs() / 60).zero_pad(2), (offset.abs() % 60).zero_pad(2))
+  ending = each(
+    " 00:00 UTC{sign}{hours}:{minutes}",
+    " 00:00{sign}{hours}{minutes}",
+    " 00:00:00{sign}{hours}:{minutes}",
+    "T00:00{sign}{hours}:{minutes}",
+    " GMT{sign}{hours}:{minutes}",
+    " {sign}{hours}{minutes}",
+  )
+  expect parse("{each_form(1970, 1, 1)}{ending}", :start) == -offset * 60
+}
+
 test "glibc and Stet's own calendar agree" (
   date: time.Date,
   clock: time.TimeOfDay,
