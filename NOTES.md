@@ -8,7 +8,7 @@ SPEC.md is silent on these. Each has the answer that the program uses today.
 - **Is a minimum spend judged before or after the earlier discounts?** After. A platform that judges every coupon on the same starting price would allow more combinations.
 - **What is "the advertised best deal"?** A promise that a basket won't cost less than a stated price during a stated window. Matching the price doesn't beat it.
 - **Does a basket-wide coupon count against a cosmetic's floor?** Yes, by that cosmetic's share of it.
-- **Should an offset that looks like a range be refused?** It's read as an offset: `2026-11-11 10:00-12:00` is 10:00 at UTC−12, which is 06:00 the next day in Beijing, and `2026-11-11 -12` is that day at UTC−12. Only `2026-11-11-12` and `2026年11月11日-12`, with no time and no space, are refused. If no team works west of UTC, refusing negative offsets would be safer.
+- **Does any team work west of UTC?** The program assumes that one may. So `2026-11-11T10:00-12:00`, `2026-11-11 10:00:00-12:00` and `2026-11-11 10:00-1200` are read as 10:00 at UTC−12, which is 06:00 the next day in Beijing, though `2026-11-11 10:00-12:00` is refused as a range. If no team does, refusing every negative offset would be safer.
 
 ## Rules that must always hold
 1. Promotions in the same exclusive group are never combined.

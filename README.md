@@ -33,6 +33,7 @@ Give it any number of JSON files in UTF-8, such as one for each team. Each may h
 - A date is `2026-11-11`, `2026/11/11`, `2026.11.11` or `2026年11月11日`. A time of day such as `20:00` or `20:00:30` may follow, after a space or a `T`, or straight after `日`.
 - `24:00` is the midnight that ends the day. A date alone starts at 00:00 and ends at 24:00.
 - An offset may come last, as in `Z`, `+09:00`, `-0330` or `UTC+9`. After a date alone it needs a space. Without one, it's Beijing time (+08:00), which the report always uses.
+- An offset that could mean something else is refused: `20:00-02:00` and `11日 -12` look like ranges, and `02:00+1` like the next day. Write `UTC-2` or `UTC+1`. After a `T` or seconds, as in `20:00:00-02:00`, a minus is always an offset.
 - A window includes its start and stops at its end, so one that ends at 20:00 doesn't overlap one that starts then.
 
 ### Discounts

@@ -15,6 +15,7 @@ pub table TimeError | message: Str {
   bad_date          | "doesn't begin with a date such as 2026-11-11"
   bad_clock         | "doesn't have a time of day from 00:00 to 24:00"
   bad_offset        | "ends with something other than an offset such as +08:00 or Z"
+  unclear_offset    | "may be a range or mean the next day: write one time, and an offset as UTC-5"
   no_such_time      | "isn't on the calendar"
 }
 
@@ -32,14 +33,17 @@ const clock_characters = ascii_set("0123456789:")
 // Reads a date, then a time of day if there is one, and then an offset if there is one.
 pub fn parse(text: Str, edge: Edge) -> Second {
   (midnight, after_date) = read_date(text.trim())
-  (clock, offset) = split_clock(after_date)
+  (clock, ending) = split_clock(after_date)
   since_midnight = match (clock, edge) {
     (some(written), _) => read_clock(written)
     (none, :start) => 0
     (none, :end) => day
   }
 
-  midnight + since_midnight - read_offset(offset.trim())
+  offset = read_offset(ending.trim())
+  is_timestamp = after_date.starts_with("T") or (clock else "").count(":") == 2
+  if has_other_meaning(ending.trim(), is_timestamp) { fail TimeError.unclear_offset }
+  midnight + since_midnight - offset
 }
 
 // Returns the start of the date as if it were in UTC, and the text after it.
@@ -91,6 +95,14 @@ fn read_offset(text: Str) -> Int {
   signed = text.strip_prefix("UTC") else text.strip_prefix("GMT") else text
   if signed.strip_prefix("+") is some(east) { return read_distance(east) }
   -read_distance(signed.strip_prefix("-") else fail TimeError.bad_offset)
+}
+
+// In a schedule, 02:00+1 is on the next day, and 20:00-02:00 and 11日 -12 are ranges. But -0200 is
+// no end of a range, and nor is what follows a timestamp, with its T or its seconds.
+fn has_other_meaning(offset: Str, is_timestamp: Bool) -> Bool {
+  if offset == "+1" { return true }
+  distance = offset.strip_prefix("-") else return false
+  not is_timestamp and distance.bytes.skip(0, digits) != 4
 }
 
 // Reads an offset without its sign, as in 8, 08, 0800 or 08:00.

@@ -46,7 +46,7 @@ test "a date alone covers all of that day" {
 test "an offset after a date alone needs a space" {
   date = singles_day()
   (offset, end) = each(
-    ("-12", "2026-11-12 20:00:00"),
+    ("-1200", "2026-11-12 20:00:00"),
     ("+09:00", "2026-11-11 23:00:00"),
     ("-0330", "2026-11-12 11:30:00"),
     ("Z", "2026-11-12 08:00:00"),
@@ -62,8 +62,16 @@ test "a stated offset is applied" {
   date = singles_day()
   east = each("+09:00", " +0900", "+09", " UTC+9", " GMT+09:00")
   expect as_start("{date} 00:00{east}") == "2026-11-10 23:00:00"
-  expect as_start("{date} 00:00{each("Z", " UTC", " GMT", "-00:00")}") == "2026-11-11 08:00:00"
-  expect as_start("{date} 00:00-03:30") == "2026-11-11 11:30:00"
+  expect as_start("{date} 00:00{each("Z", " UTC", " GMT", "-0000")}") == "2026-11-11 08:00:00"
+  expect as_start("{date} 00:00:00-03:30") == "2026-11-11 11:30:00"
+  expect as_start("{date} 00:00{each("+01", "+1:00", " UTC+1")}") == "2026-11-11 07:00:00"
+}
+
+test "an offset that could be the end of a range is refused" {
+  date = singles_day()
+  expect parse("{date} {each("-12", "00:00-00:00", "00:00-03:30")}", :end) fails :unclear_offset
+  expect parse("{date}-12", each(Edge.all)) fails :bad_date
+  expect parse("{date}T-12", :end) fails :bad_offset
 }
 
 test "a time that glibc would move or misread is refused" {

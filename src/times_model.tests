@@ -54,10 +54,14 @@ fn Reader.clock(edit self) -> Int? {
   if minutes < 60 and seconds < 60 and total <= 86_400 { total } else { none }
 }
 
-fn Reader.offset(edit self) -> Int? {
+fn Reader.offset(edit self, may_be_range: Bool) -> Int? {
   if @rest.is_empty() { return 8 * 3_600 }
-  if @skip("Z") or ((@skip("UTC") or @skip("GMT")) and @rest.is_empty()) { return 0 }
+  if @rest == "+1" { return none }
+  if @skip("Z") { return 0 }
+  is_named = @skip("UTC") or @skip("GMT")
+  if is_named and @rest.is_empty() { return 0 }
   sign = if @skip("+") { 1 } else if @skip("-") { -1 } else { return none }
+  if sign < 0 and may_be_range and not is_named and @digit_count() <= 2 { return none }
   (hours, minutes) = match @number([4]) {
     some(both) => (both / 100, both % 100)
     none => (try @number([1, 2]), if @skip(":") { try @number([2]) } else { 0 })
@@ -73,12 +77,15 @@ fn model_parse(text: Str, edge: Edge) -> Int? {
   has_space = reader.skip(" ")
   if has_space { reader.skip_blanks() }
 
-  has_clock = (not has_space and reader.skip("T")) or reader.digit_count() > 0
+  has_t = not has_space and reader.skip("T")
+  has_clock = has_t or reader.digit_count() > 0
   if not (has_clock or has_space or reader.rest.is_empty()) { return none }
+  size_before = reader.rest.size
   since_midnight = if has_clock { try reader.clock() } else if edge == :end { 86_400 } else { 0 }
+  has_seconds = size_before - reader.rest.size > "00:00".size
 
   reader.skip_blanks()
-  offset = try reader.offset()
+  offset = try reader.offset(may_be_range: not has_t and not has_seconds)
   if reader.rest.is_empty() {
     date.start_of_day().seconds() + since_midnight - offset
   } else {
@@ -102,10 +109,24 @@ fn slips_of(text: Str) -> List<Text> {
   slips
 }
 
+fn each_date() -> Text {
+  each("2026-11-30", "2028/2/29", "2026.01.1", "2026年12月31日")
+}
+
 test "a time with one slip is read as it's written, or refused" {
-  date = each("2026-11-30", "2028/2/29", "2026.01.1", "2026年12月31日")
-  text = date + each("", " -12", " UTC+9", "T24:00Z", " 9:59:59+1400", " 20:30 -03:30")
+  text = each_date()
+    + each("", " -1200", " UTC+9", "T24:00Z", " 9:59:59+1400", " 20:30:00 -03:30", "T20:30-03")
   expect model_parse(text, :end) is not none
+  check_slips(text)
+}
+
+test "a range or a next day with one slip is read as it's written, or refused" {
+  text = each_date() + each(" -12", " 20:30 -03:30", " 2:00+1")
+  expect model_parse(text, :end) is none
+  check_slips(text)
+}
+
+fn check_slips(text: Str) {
   for slip in slips_of(text) {
     for edge in Edge.all {
       expect (slip, parsed(slip, edge)) == (slip, model_parse(slip, edge))
