@@ -182,6 +182,18 @@ test "a product that's in no basket is named" with scenarios {
   })
 }
 
+test "every product that's in no basket is named, and no other" with scenarios {
+  more = `
+    {"products": [{"id": "toner", "price": 90, "floor": 0}, {"id": "mask", "price": 90, "floor": 0},
+                  {"id": "cream", "price": 90, "floor": 0}, {"id": "balm", "price": 90, "floor": 0}],
+     "baskets": [{"id": "pair", "items": {"mask": 1, "balm": 1}}]}
+    `
+  with_tool(() => {
+    write_file("more", more)
+    expect run_command("shop sales more").stdout.ends_with("no basket has them: toner, cream\n")
+  })
+}
+
 test "bad input exits with 2, and prints no report" with scenarios {
   with_tool(() => {
     expect run_command("shop x")

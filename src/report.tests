@@ -38,6 +38,42 @@ test "a finding's table leads, row by row, to the price in its sentence" (seed: 
   }
 }
 
+// The generated festivals all take place in the first minute of 1970.
+fn time_text(second: Int) -> Text { "1970-01-01 08:00:{second.zero_pad(2)}" }
+
+// The paragraphs that follow a heading, up to the one that starts with `next`.
+fn entries_under(report: Str, heading: Str, next: Str) -> List<Text> {
+  (_, some(rest)) = report.cut_text("\n{heading}\n\n") else panic("the heading is missing")
+  (body, some(_)) = rest.cut_text("\n\n{next}") else panic("the next section is missing")
+  if body == "None." { [] } else { body.split_text("\n\n").map(entry => "{entry}\n") }
+}
+
+test "the report has every period of every basket's timeline" (seed: u64) {
+  found = Audit.of(some_festival(seed))
+  entries = entries_under(text(found), "PRICE TIMELINES", "BREACHES")
+  expect entries.size == found.timelines.size
+  for i, timeline in found.timelines {
+    lines = entries[i].lines()
+    expect lines[0].starts_with("{timeline.basket.id}: ")
+    expect lines[2..].map(row => row.words().list().join(" ")) == timeline.total.map(period => {
+      ids = period.combination.map(offer => offer.id).join(" + ")
+      "{time_text(period.window.start)} {time_text(period.window.end)} "
+        + "{yuan(period.prices.sum())} {if ids.is_empty() { "(list price)" } else { ids }}"
+    })
+  }
+}
+
+test "the report has every finding in order, and counts them" (seed: u64) {
+  found = Audit.of(some_festival(seed))
+  report = text(found)
+  expect entries_under(report, "BREACHES OF THE FLOOR", "BEST DEALS")
+    == found.breaches.map(breach_text)
+  expect entries_under(report, "BEST DEALS THAT ARE BEATEN", "Found")
+    == found.undercuts.map(undercut_text)
+  expect report.lines().last()?.words().filter_map(word => word.to_int())
+    == [found.breaches.size, found.undercuts.size]
+}
+
 test yuan {
   0           => "¥0.00"
   7           => "¥0.07"
