@@ -37,6 +37,16 @@ fn main() -> u8 {
     last Audit.of(_) returned found and found.breaches.size + found.undercuts.size > 0
   }
 
+  // Either code means that the report was written, unless it was only asked for its usage.
+  claim if result == 0 or result == 1 {
+    after input.read(_) returned _ { io.write_stdout returned _ }
+  }
+
+  // It leaves out none of the files that it's given.
+  claim before input.read(sources) {
+    last cli.read<Options> returned given and sources.size == given.files.size
+  }
+
   // What it writes is the report of the audit of what it read.
   claim before Audit.of(given) { last input.read(_) returned given }
   claim before report.text(found) { last Audit.of(_) returned found }
