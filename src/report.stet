@@ -88,6 +88,11 @@ fn costs_text(price: Fen) -> Text { "costs {yuan(price)}" }
 fn finding_text(finding: Str, basket: Basket, period: Period) -> Text {
   proved require is_reproducible(period, basket)
 
+  // The table is for the same period as the sentence, and both are in the text.
+  claim before working(tabled_basket, tabled) { tabled_basket == basket and tabled == period }
+  claim before indented(body) { last working(_, _) returned rows and body == finding + rows }
+  claim last indented(_) returned body and result.ends_with(body)
+
   window_text(period.window) + indented(finding + working(basket, period))
 }
 
