@@ -49,7 +49,7 @@ Presales apply first, then flash discounts, then coupons. Within a kind they app
 
 The last two are shared among the covered lines by price. Going through the basket in order, the lines so far get `discount × their price ÷ the price of all covered lines`, rounded down. Nothing goes below ¥0.
 
-Every permitted combination is tried, so each further promotion that stacks on the same basket at the same moment doubles the time: 24 take about a second, and 30 about a minute. Exclusive groups cut that down. A festival of 2,000 promotions in four groups, with 200 baskets, takes about a second.
+Every permitted combination is tried, so each further promotion that stacks on the same basket at the same moment doubles the time: 24 take about a second, and 30 about a minute. That is paid for each basket, and again whenever one of its promotions opens or closes. So a gift set of 10 products, each with its own presale and flash discount, takes half a minute over a festival with 22 daily sales. Exclusive groups cut that down, but 200 promotions in four groups still take 2 seconds if they're all open at once. Thousands are quick if few are open together.
 
 ## What's proved, and what's tested
 The proofs start from the festival as it was read, and cover the runs that finish. A combination is *allowed* at a second if its promotions are all open then, are each used once in the order above, and share no exclusive group. src/rules.stet defines the claims' terms.
@@ -60,14 +60,14 @@ These are proved:
 - At none of those seconds is an allowed combination cheaper: in total, or for a breach, on that line.
 - Every second at which an allowed combination takes a sample basket's line below its floor, or beats a best deal while it's advertised, is in a finding. Every finding is real, and each list of them is in order of their starts.
 - A finding's sentence has the finding's price, and its table, which works the prices out afresh, ends at that same price. Printing an amount and laying out the cells are only tested.
-- Once it has read a festival, the command exits with 0 only if there's no such second. It exits with 1 only if it has a finding.
+- Once it has read a festival, the command exits with 0 only if there's no such second. It exits with 1 only if it has a finding, and with either code only after writing the report.
 - A discount follows the arithmetic above. It never raises a price, takes one below zero or changes a line that it doesn't cover, and a coupon's shares add up exactly.
 
 These are only tested:
 - Reading and printing times, which calls glibc's `strptime`, `timegm` and `gmtime_r` in a sandbox (src/libc.c). Reading is compared with a second calendar, and with a plain reader on mistyped times in every form of date. That a date is on the calendar is checked on every call.
 - Reading the files. Generated festivals are written out and read back.
 - Which of two equally cheap combinations is shown, that a finding is listed once and lasts as long as it can, and the order of findings that start together. The whole audit is compared with a model that prices every subset of the promotions at every second.
-- The rest of the report's text, including that it prints every finding and names the products that are in no basket. Each row of a finding's table is compared with that model.
+- The rest of the report's text, including that it prints every timeline and finding, and names the products that are in no basket. Each row of a finding's table is compared with that model.
 - That the command finishes without a panic, and its other exit codes.
 
 Only the sample baskets are checked, so another basket may still breach a floor. NOTES.md has the open questions.
