@@ -29,6 +29,8 @@ Give it any number of JSON files in UTF-8, such as one for each team. Each may h
 | `promotions` | `id`, `kind` (`presale`, `flash` or `coupon`), `starts`, `ends` and `discount`. It may have `groups` (the exclusive groups that it's in), `products` (all, if it's left out) and `min_spend` |
 | `best_deals` | `id`, `basket`, `price`, `starts` and `ends`: a promise that the basket won't be cheaper than that, then |
 
+A product that's in no sample basket gets a basket of one unit alone, named as in `mask (in no basket)`. These follow the sample baskets, in the order of the products, and are checked like any other.
+
 ### Times
 - A date is `2026-11-11`, `2026/11/11`, `2026.11.11` or `2026年11月11日`. A time of day such as `20:00` or `20:00:30` may follow, after a space or a `T`, or straight after `日`.
 - `24:00` is the midnight that ends the day. A date alone starts at 00:00 and ends at 24:00.
@@ -67,7 +69,7 @@ These are only tested:
 - Reading and printing times, which calls glibc's `strptime`, `timegm` and `gmtime_r` in a sandbox (src/libc.c). Reading is compared with a second calendar, and with a plain reader on mistyped times in every form of date. That a date is on the calendar is checked on every call.
 - Reading the files. Generated festivals are written out and read back.
 - Which of two equally cheap combinations is shown, that a finding is listed once and lasts as long as it can, and the order of findings that start together. The whole audit is compared with a model that prices every subset of the promotions at every second.
-- The rest of the report's text, including that it prints every timeline and finding, and names the products that are in no basket. Each row of a finding's table is compared with that model.
+- The rest of the report's text, including that it prints every timeline and finding. Each row of a finding's table is compared with that model.
 - That the command finishes without a panic, and its other exit codes.
 
-Only the sample baskets are checked, so another basket may still breach a floor. NOTES.md has the open questions.
+Only the sample baskets and the added ones are checked, so another basket may still breach a floor. A product that's only in a gift set isn't checked alone. NOTES.md has the finer rules.

@@ -2,7 +2,9 @@
 part audit_proofs
 
 import ./festival { Basket, BestDeal, Festival, Promotion }
-import ./rules { is_allowed, is_checked, is_during, is_lowest, is_right, is_unbroken, prices_with }
+import ./rules {
+  is_allowed, is_checked, is_during, is_in_any, is_lowest, is_right, is_unbroken, prices_with,
+}
 import ./search { whole_basket }
 import ./timeline { Period, Timeline }
 import ./windows { Window, is_span_of }
@@ -11,7 +13,6 @@ pub data Audit {
   timelines: List<Timeline>,
   breaches: List<Breach>,     // in order of time
   undercuts: List<Undercut>,  // likewise
-  unchecked: List<Text>,      // the products that are in no basket
 }
 
 // During the period, its combination takes this line of the basket below its floor.
@@ -68,18 +69,25 @@ pub spec fn has_undercut(undercuts: [Undercut], deal: BestDeal, second: Int) -> 
   }
 }
 
-// At no second can a sample basket breach a floor or beat one of its best deals.
-pub spec fn is_safe(festival: Festival) -> Bool {
-  every basket in festival.baskets {
-    every second: Int {
-      (every line in 0..basket.lines.size {
-        not can_breach(basket, line, second, festival.promotions)
-      })
-        and every deal in festival.best_deals {
+// At no second can any of the basket's lines go below its floor.
+spec fn keeps_its_floors(basket: Basket, promotions: [Promotion]) -> Bool {
+  every line in 0..basket.lines.size {
+    every second: Int { not can_breach(basket, line, second, promotions) }
+  }
+}
+
+// The checked baskets have every product, include every sample basket, and can't breach a floor.
+// At no second can a sample basket beat one of its best deals.
+pub spec fn is_safe(festival: Festival, checked: [Basket]) -> Bool {
+  (every product in festival.products { is_in_any(product, checked) })
+    and (every basket in checked { keeps_its_floors(basket, festival.promotions) })
+    and every basket in festival.baskets {
+      checked.has(basket) and every deal in festival.best_deals {
+        every second: Int {
           deal.basket_id != basket.id or not can_beat(deal, basket, second, festival.promotions)
         }
+      }
     }
-  }
 }
 
 spec fn windows_of(festival: Festival) -> [Window] {
@@ -104,24 +112,24 @@ fn span_of(festival: Festival) -> Window {
 
 pub fn Audit.of(festival: Festival) -> Audit {
   // It never gives a false all-clear.
-  claim if is_checked(festival) and result.is_clear() { is_safe(festival) }
+  claim if is_checked(festival) and result.is_clear() { is_safe(festival, festival.all_baskets()) }
 
   // Each basket has a timeline, which is right for all of the festival.
-  claim result.timelines.size == festival.baskets.size
+  claim result.timelines.size == festival.all_baskets().size
   claim any whole: Window {
     is_span_of(whole, windows_of(festival)) and every i, timeline in result.timelines {
-      timeline.basket == festival.baskets[i]
+      timeline.basket == festival.all_baskets()[i]
         and is_right(timeline, festival.promotions, whole.start, whole.end)
     }
   }
 
   // Every breach is real for all of its period.
   claim every breach in result.breaches {
-    festival.baskets.has(breach.basket) and is_true_breach(breach, festival.promotions)
+    festival.all_baskets().has(breach.basket) and is_true_breach(breach, festival.promotions)
   }
 
   // No breach is missed, at any second. A list price below the floor is refused as it's read.
-  claim every basket in festival.baskets {
+  claim every basket in festival.all_baskets() {
     every line, item in basket.lines {
       every second: Int {
         if item.product.floor <= item.product.price
@@ -158,9 +166,10 @@ pub fn Audit.of(festival: Festival) -> Audit {
   }
 
   span = span_of(festival)
-  timelines = festival.baskets.map(basket => Timeline.of(basket, festival.promotions, span))
+  baskets = festival.all_baskets()
+  timelines = baskets.map(basket => Timeline.of(basket, festival.promotions, span))
   breaches = all_breaches(timelines)
-  prove every i, basket in festival.baskets {
+  prove every i, basket in baskets {
     every line, item in basket.lines {
       every second: Int {
         if item.product.floor <= item.product.price
@@ -173,9 +182,10 @@ pub fn Audit.of(festival: Festival) -> Audit {
     breach_is_found(breaches, timelines[i], line, second, festival.promotions, span)
   }
 
-  undercuts = all_undercuts(festival.best_deals, timelines)
+  samples = timelines[..festival.baskets.size]
+  undercuts = all_undercuts(festival.best_deals, samples)
   prove every undercut in undercuts {
-    every timeline in timelines {
+    every timeline in samples {
       if is_cut_from(undercut, timeline) { is_true_undercut(undercut, festival.promotions) }
     }
   } by {
@@ -183,7 +193,7 @@ pub fn Audit.of(festival: Festival) -> Audit {
   }
 
   prove every deal in festival.best_deals {
-    every at, timeline in timelines {
+    every at, timeline in samples {
       every second: Int {
         if has_undercuts_of(undercuts, deal, timeline)
             and can_beat(deal, festival.baskets[at], second, festival.promotions) {
@@ -195,7 +205,7 @@ pub fn Audit.of(festival: Festival) -> Audit {
     undercut_is_found(undercuts, timeline, deal, second, festival.promotions, span)
   }
 
-  Audit { timelines, breaches, undercuts, unchecked: unchecked_products(festival) }
+  Audit { timelines, breaches, undercuts }
 }
 
 pub fn Audit.is_clear(self) -> Bool { @breaches.is_empty() and @undercuts.is_empty() }
@@ -256,9 +266,4 @@ fn undercuts_of(deal: BestDeal, timelines: [Timeline]) -> List<Undercut> {
     window = try period.window.overlap(deal.window)
     Undercut { deal, basket: timeline.basket, period: Period { ..period, window } }
   })
-}
-
-fn unchecked_products(festival: Festival) -> List<Text> {
-  sampled = Set.of(festival.baskets.flat_map(basket => basket.lines.map(line => line.product.id)))
-  festival.products.map(product => product.id).filter(id => not sampled.has(id))
 }

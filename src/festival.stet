@@ -5,7 +5,7 @@ import ./windows { Window }
 
 pub data Festival {
   products: List<Product>,
-  baskets: List<Basket>,
+  baskets: List<Basket>,  // the sample baskets, which are the only ones that a best deal can name
   promotions: List<Promotion>,
   best_deals: List<BestDeal> = [],
 }
@@ -32,6 +32,29 @@ pub data Promotion {
 
 // An advertised promise that, during the window, the basket won't be had for less than the price.
 pub data BestDeal { id: Text, basket_id: Text, price: Fen, window: Window }
+
+// The sample baskets, and then one unit alone of each product that's in none of them.
+pub fn Festival.all_baskets(self) -> List<Basket> {
+  claim result.size >= @baskets.size and every i, basket in @baskets { result[i] == basket }
+
+  // No product is left out.
+  claim every product in @products { rules.is_in_any(product, result) }
+
+  // A basket is only added for a product that no sample basket has.
+  claim every i in @baskets.size..result.size {
+    result[i].lines is [line]
+      and line.quantity == 1
+      and @products.has(line.product)
+      and not rules.is_in_any(line.product, @baskets)
+  }
+
+  sampled = Set.of(@baskets.flat_map(basket => basket.lines.map(line => line.product)))
+  @baskets + @products.filter(product => not sampled.has(product)).map(basket_of_one)
+}
+
+fn basket_of_one(product: Product) -> Basket {
+  Basket { id: "{product.id} (in no basket)", lines: [Line { product, quantity: 1 }] }
+}
 
 // The least that all of the line's units may cost together.
 pub fn Line.floor(self) -> Fen { @product.floor * @quantity }

@@ -119,6 +119,8 @@ test "a best deal needs a known basket and an id of its own" {
 test "a forgotten file is noticed" {
   expect refusal([shop]) == "none of the files has any promotions"
   expect refusal([`{}`]) == "none of the files has any baskets"
+  expect refusal([`{"products": [{"id": "serum", "price": 9, "floor": 1}]}`, sale])
+    == "none of the files has any baskets"
 }
 
 test "a value that's out of range or misspelled is refused with its place" {

@@ -27,9 +27,10 @@ fn read_source(file: cli.File) -> Source {
 }
 
 fn main() -> u8 {
-  // It exits with 0 only if no shopper could breach a floor or beat a best deal in what it read.
+  // It exits with 0 only if it checked every product that it read, and no shopper could breach a
+  // floor or beat a best deal.
   claim if result == 0 {
-    every input.read(_) returned given { is_safe(given) }
+    every input.read(_) returned given { is_safe(given, given.all_baskets()) }
   }
 
   // It exits with 1 only for a finding.

@@ -173,16 +173,56 @@ test "promotions of one kind apply in the order of the files" with scenarios {
   })
 }
 
-test "a product that's in no basket is named" with scenarios {
+const unsampled = `
+  {
+    "products": [{"id": "toner", "price": 129, "floor": 80}, {"id": "serum", "price": 329, "floor": 240},
+                 {"id": "mask", "price": 89, "floor": 55}],
+    "baskets": [{"id": "serum alone", "items": {"serum": 1}}],
+    "promotions": [{"id": "flash", "kind": "flash", "starts": "2026-11-11 00:00",
+                    "ends": "2026-11-12 00:00", "discount": {"off_each": 40}}]
+  }
+  `
+
+test "a product that's in no basket is checked alone" with scenarios {
+  expected = """
+    Times are Beijing time (+08:00). A period stops as its "until" second begins.
+
+    PRICE TIMELINES
+
+    serum alone: 1 × serum, list price ¥329.00
+      from                 until                 lowest  combination
+      2026-11-11 00:00:00  2026-11-12 00:00:00  ¥289.00  flash
+
+    toner (in no basket): 1 × toner, list price ¥129.00
+      from                 until                lowest  combination
+      2026-11-11 00:00:00  2026-11-12 00:00:00  ¥89.00  flash
+
+    mask (in no basket): 1 × mask, list price ¥89.00
+      from                 until                lowest  combination
+      2026-11-11 00:00:00  2026-11-12 00:00:00  ¥49.00  flash
+
+    BREACHES OF THE FLOOR
+
+    2026-11-11 00:00:00 until 2026-11-12 00:00:00 (24 h)
+      In "mask (in no basket)", 1 × mask costs ¥49.00, which is ¥6.00 below its floor of ¥55.00.
+      after         discount         1 × mask   total
+      (list price)                     ¥89.00  ¥89.00
+      flash         ¥40.00 off each    ¥49.00  ¥49.00
+
+    BEST DEALS THAT ARE BEATEN
+
+    None.
+
+    Found 1 breach, and 0 periods in which a best deal is beaten.
+
+    """
   with_tool(() => {
-    write_file("more", `{"products": [{"id": "toner", "price": 90, "floor": 90}]}`)
-    result = run_command("shop sales more")
-    expect result.exit_code == 0
-    expect result.stdout.ends_with("Not checked, since no basket has them: toner\n")
+    write_file("unsampled", unsampled)
+    expect run_command("unsampled") == CommandResult { exit_code: 1, stdout: expected }
   })
 }
 
-test "every product that's in no basket is named, and no other" with scenarios {
+test "every product that's in no basket gets one, and no other" with scenarios {
   more = `
     {"products": [{"id": "toner", "price": 90, "floor": 0}, {"id": "mask", "price": 90, "floor": 0},
                   {"id": "cream", "price": 90, "floor": 0}, {"id": "balm", "price": 90, "floor": 0}],
@@ -190,7 +230,38 @@ test "every product that's in no basket is named, and no other" with scenarios {
     `
   with_tool(() => {
     write_file("more", more)
-    expect run_command("shop sales more").stdout.ends_with("no basket has them: toner, cream\n")
+    result = run_command("shop sales more")
+    headings = result.stdout.lines().filter(line => line.contains(", list price"))
+    expect result.exit_code == 0
+    expect headings.map(line => line.cut(':').0)
+      == ["single", "pair", "toner (in no basket)", "cream (in no basket)"]
+  })
+}
+
+const mask_deal = `
+  {"best_deals": [{"id": "lowest", "basket": "mask (in no basket)", "price": 60,
+                   "starts": "2026-11-11 00:00", "ends": "2026-11-12 00:00"}]}
+  `
+
+test "a best deal can't name an added basket" with scenarios {
+  with_tool(() => {
+    write_file("unsampled", unsampled)
+    write_file("deal", mask_deal)
+    expect run_command("unsampled deal") == CommandResult {
+      exit_code: 2,
+      stderr: "overlaps: deal: best deal \"lowest\": there's no basket \"mask (in no basket)\"\n",
+    }
+  })
+}
+
+test "of two baskets with one name, both are checked and a deal means the sample" with scenarios {
+  with_tool(() => {
+    write_file("namesake", unsampled.replace("serum alone", "mask (in no basket)"))
+    write_file("deal", mask_deal.replace("60", "300"))
+    output = run_command("namesake deal").stdout
+    expect output.contains(`In "mask (in no basket)", 1 × mask costs ¥49.00`)
+    expect output.contains(`"mask (in no basket)" costs ¥289.00`)
+    expect output.ends_with("Found 1 breach, and 1 period in which a best deal is beaten.\n")
   })
 }
 

@@ -46,12 +46,16 @@ fn some_promotion(edit rng: random.Rng, id: Str, step: Int) -> Promotion {
   }
 }
 
+fn some_product(edit rng: random.Rng, id: Str, step: Int) -> Product {
+  price = rng.below(200).round_up(step)
+  Product { id, price, floor: rng.below(price + 1).round_up(step) }
+}
+
 pub fn some_festival(seed: u64) -> Festival {
   var rng = random.new(seed), lines = List<Line>(), promotions = List<Promotion>()
   step = [1, 40][rng.below(2)]  // Round amounts make combinations tie.
   for id in ["a", "b", "c"] {
-    price = rng.below(200).round_up(step)
-    product = Product { id, price, floor: rng.below(price + 1).round_up(step) }
+    product = some_product(edit rng, id, step)
     lines.push(Line { product, quantity: 1 + rng.below(3) })
   }
 
@@ -77,7 +81,30 @@ pub fn some_festival(seed: u64) -> Festival {
   rng.shuffle(edit baskets)
   rng.shuffle(edit promotions)
   rng.shuffle(edit best_deals)
-  Festival { products: lines.map(line => line.product), baskets, promotions, best_deals }
+
+  // Up to two more products are in no basket.
+  var products = lines.map(line => line.product)
+  for id in some_of(edit rng, ["d", "e"]) {
+    products.push(some_product(edit rng, id, step))
+    for edit promotion in promotions {
+      if edit promotion.products is some(ids) and rng.below(2) == 0 { ids.push(id) }
+    }
+  }
+
+  rng.shuffle(edit products)
+  Festival { products, baskets, promotions, best_deals }
+}
+
+fn model_baskets(festival: Festival) -> List<Basket> {
+  var baskets = copy festival.baskets
+  for product in festival.products {
+    if festival.baskets.all(basket => basket.lines.all(line => line.product.id != product.id)) {
+      lines: List<Line> = [Line { product, quantity: 1 }]
+      baskets.push(Basket { id: product.id + " (in no basket)", lines })
+    }
+  }
+
+  baskets
 }
 
 pub fn model_prices(basket: Basket, combination: [Promotion]) -> List<Int> {
@@ -188,7 +215,7 @@ fn by_start(findings: [Finding]) -> List<Finding> {
 
 fn model_breaches(festival: Festival) -> List<Finding> {
   var findings = List<Finding>()
-  for basket in festival.baskets {
+  for basket in model_baskets(festival) {
     for i, line in basket.lines {
       for row in model_rows(festival, basket, prices => prices[i]) {
         if row.prices[i] < line.product.floor * line.quantity {
@@ -220,7 +247,7 @@ fn model_undercuts(festival: Festival) -> List<Finding> {
 fn check_audit(festival: Festival) {
   found = Audit.of(festival)
   expect found.timelines.map(timeline => (timeline.basket, timeline.total.map(row_of)))
-    == festival.baskets.map(basket => (basket, model_totals(festival, basket)))
+    == model_baskets(festival).map(basket => (basket, model_totals(festival, basket)))
 
   breaches = found.breaches.map(breach => {
     subject = breach.basket.lines[breach.line].product.id
@@ -257,6 +284,7 @@ fn has_tie(festival: Festival, basket: Basket) -> Bool {
 // Otherwise agreeing with the model would show little.
 test "the model's festivals are a real mix" {
   var with_breaches = 0, with_undercuts = 0, with_two_baskets_undercut = 0, with_ties = 0
+  var with_added_basket_breached = 0
   for seed in 0..festival_count {
     festival = some_festival(u64(seed))
     found = Audit.of(festival)
@@ -266,9 +294,13 @@ test "the model's festivals are a real mix" {
       with_two_baskets_undercut += 1
     }
 
+    if found.breaches.any(each => not festival.baskets.has(each.basket)) {
+      with_added_basket_breached += 1
+    }
+
     if festival.baskets.any(basket => has_tie(festival, basket)) { with_ties += 1 }
   }
 
   expect 100 < with_breaches < 450 and 100 < with_undercuts < 450
-  expect with_two_baskets_undercut > 30 and with_ties > 30
+  expect with_two_baskets_undercut > 30 and with_ties > 30 and with_added_basket_breached > 30
 }

@@ -32,12 +32,7 @@ fn section(title: Str, entries: [Text]) -> Text {
 fn summary(audit: Audit) -> Text {
   breaches = audit.breaches.size.with_noun("breach", "breaches")
   undercuts = audit.undercuts.size.with_noun("period", "periods")
-  var lines = "Found {breaches}, and {undercuts} in which a best deal is beaten.\n"
-  if not audit.unchecked.is_empty() {
-    lines.add("Not checked, since no basket has them: {audit.unchecked.join(", ")}\n")
-  }
-
-  lines
+  "Found {breaches}, and {undercuts} in which a best deal is beaten.\n"
 }
 
 fn timeline_text(timeline: Timeline) -> Text {

@@ -1,19 +1,25 @@
 // The terms in which the claims state NOTES.md's rules. They describe the festival as it was read,
 // and call none of the code that they judge. `picks` are positions in its list of promotions.
 import ./discounts { Offer, prices_after }
-import ./festival { Basket, Festival, Line, Promotion }
+import ./festival { Basket, Festival, Line, Product, Promotion }
 import ./search { price_for, replay, whole_basket }
 import ./timeline { Period, Timeline }
 import ./windows { Window }
 
 // What the audit's claims need of a festival: no list price is below its floor, and an id names
-// just one basket.
+// just one sample basket.
 pub spec fn is_checked(festival: Festival) -> Bool {
   (every product in festival.products { product.floor <= product.price })
     and every j, basket in festival.baskets {
       (every line in basket.lines { line.product.floor <= line.product.price })
         and every i in 0..j { festival.baskets[i].id != basket.id }
     }
+}
+
+pub spec fn is_in_any(product: Product, baskets: [Basket]) -> Bool {
+  any basket in baskets {
+    any line in basket.lines { line.product == product }
+  }
 }
 
 pub spec fn list_prices_of(basket: Basket) -> [Int] {
