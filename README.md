@@ -37,6 +37,7 @@ A product that's in no sample basket gets a basket of one unit alone, named as i
 - An offset may come last, as in `Z`, `+09:00`, `-0330` or `UTC+9`. After a date alone it needs a space. Without one, it's Beijing time (+08:00), which the report always uses.
 - An offset that could mean something else is refused: `20:00-02:00` and `11日 -12` look like ranges, and `02:00+1` like the next day. Write `UTC-2` or `UTC+1`. After a `T` or seconds, as in `20:00:00-02:00`, a minus is always an offset.
 - A window includes its start and stops at its end, so one that ends at 20:00 doesn't overlap one that starts then.
+- An ending written with 59 seconds includes that second, at any hour and minute and with any offset. So `21:59:59` stops as 22:00:00 begins, which the report shows as its "until", and a window that starts and ends at `23:59:59` lasts one second. An ending of `23:59` still stops at 23:59:00.
 
 ### Discounts
 Presales apply first, then flash discounts, then coupons. Within a kind they apply as listed, and the files count in the order given. Each works on the prices that the earlier ones left, of the lines that it covers, and only if those add up to its `min_spend`. A line is all the units of one product.

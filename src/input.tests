@@ -100,6 +100,8 @@ test "a bad window is refused" {
     == `2.json: promotion "sale": "1970-02-30" isn't on the calendar`
   expect refusal_with("08:00", "24:00")
     == `2.json: promotion "sale": it doesn't end after it starts`
+  expect refusal_with(`"1970-01-01"`, `"1970-01-01 07:59:59"`)
+    == `2.json: promotion "sale": it doesn't end after it starts`
 }
 
 test "a best deal needs a known basket and an id of its own" {

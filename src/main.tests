@@ -265,6 +265,128 @@ test "of two baskets with one name, both are checked and a deal means the sample
   })
 }
 
+const serum_shop = `
+  {
+    "products": [{"id": "serum", "price": 329, "floor": 240}],
+    "baskets": [{"id": "serum alone", "items": {"serum": 1}}]
+  }
+  `
+
+fn expect_for_serum(schedule: Str, expected: CommandResult) {
+  with_tool(() => {
+    write_file("serum", serum_shop)
+    write_file("schedule", schedule)
+    expect run_command("serum schedule") == expected
+  })
+}
+
+test "an overlap in an ending's 59th second is a breach" with scenarios {
+  schedule = `
+    {"promotions": [
+      {"id": "presale", "kind": "presale", "starts": "2026-11-01 00:00", "ends": "2026-11-10 23:59:59",
+       "discount": {"off_each": 60}},
+      {"id": "flash", "kind": "flash", "starts": "2026-11-10 23:59:59", "ends": "2026-11-11 02:00",
+       "discount": {"percent_off": 15}}
+    ]}
+    `
+  expected = """
+    Times are Beijing time (+08:00). A period stops as its "until" second begins.
+
+    PRICE TIMELINES
+
+    serum alone: 1 × serum, list price ¥329.00
+      from                 until                 lowest  combination
+      2026-11-01 00:00:00  2026-11-10 23:59:59  ¥269.00  presale
+      2026-11-10 23:59:59  2026-11-11 00:00:00  ¥228.65  presale + flash
+      2026-11-11 00:00:00  2026-11-11 02:00:00  ¥279.65  flash
+
+    BREACHES OF THE FLOOR
+
+    2026-11-10 23:59:59 until 2026-11-11 00:00:00 (1 s)
+      In "serum alone", 1 × serum costs ¥228.65, which is ¥11.35 below its floor of ¥240.00.
+      after         discount         1 × serum    total
+      (list price)                     ¥329.00  ¥329.00
+      presale       ¥60.00 off each    ¥269.00  ¥269.00
+      flash         15% off            ¥228.65  ¥228.65
+
+    BEST DEALS THAT ARE BEATEN
+
+    None.
+
+    Found 1 breach, and 0 periods in which a best deal is beaten.
+
+    """
+  expect_for_serum(schedule, CommandResult { exit_code: 1, stdout: expected })
+}
+
+test "an ending with 59 seconds doesn't overlap the next minute" with scenarios {
+  schedule = `
+    {"promotions": [
+      {"id": "presale", "kind": "presale", "starts": "2026-11-10 10:00", "ends": "2026-11-10T11:59:59Z",
+       "discount": {"off_each": 60}},
+      {"id": "flash", "kind": "flash", "starts": "2026-11-10 20:00", "ends": "2026-11-10 21:59:58",
+       "discount": {"percent_off": 15}}
+    ]}
+    `
+  expected = """
+    Times are Beijing time (+08:00). A period stops as its "until" second begins.
+
+    PRICE TIMELINES
+
+    serum alone: 1 × serum, list price ¥329.00
+      from                 until                 lowest  combination
+      2026-11-10 10:00:00  2026-11-10 20:00:00  ¥269.00  presale
+      2026-11-10 20:00:00  2026-11-10 21:59:58  ¥279.65  flash
+
+    BREACHES OF THE FLOOR
+
+    None.
+
+    BEST DEALS THAT ARE BEATEN
+
+    None.
+
+    Found 0 breaches, and 0 periods in which a best deal is beaten.
+
+    """
+  expect_for_serum(schedule, CommandResult { stdout: expected })
+}
+
+test "a sale that starts and ends at 23:59:59 beats a deal that ends then" with scenarios {
+  schedule = `
+    {"promotions": [{"id": "flash", "kind": "flash", "starts": "2026-11-11 23:59:59",
+                     "ends": "2026-11-11 23:59:59", "discount": {"percent_off": 15}}],
+     "best_deals": [{"id": "lowest", "basket": "serum alone", "price": 299,
+                     "starts": "2026-11-11", "ends": "2026-11-11 23:59:59"}]}
+    `
+  expected = """
+    Times are Beijing time (+08:00). A period stops as its "until" second begins.
+
+    PRICE TIMELINES
+
+    serum alone: 1 × serum, list price ¥329.00
+      from                 until                 lowest  combination
+      2026-11-11 00:00:00  2026-11-11 23:59:59  ¥329.00  (list price)
+      2026-11-11 23:59:59  2026-11-12 00:00:00  ¥279.65  flash
+
+    BREACHES OF THE FLOOR
+
+    None.
+
+    BEST DEALS THAT ARE BEATEN
+
+    2026-11-11 23:59:59 until 2026-11-12 00:00:00 (1 s)
+      "serum alone" costs ¥279.65, which is ¥19.35 below the ¥299.00 advertised as "lowest".
+      after         discount  1 × serum    total
+      (list price)              ¥329.00  ¥329.00
+      flash         15% off     ¥279.65  ¥279.65
+
+    Found 0 breaches, and 1 period in which a best deal is beaten.
+
+    """
+  expect_for_serum(schedule, CommandResult { exit_code: 1, stdout: expected })
+}
+
 test "bad input exits with 2, and prints no report" with scenarios {
   with_tool(() => {
     expect run_command("shop x")

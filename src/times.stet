@@ -8,7 +8,8 @@ import ./libc { Fields, Libc }
 // Seconds since 1970 in UTC.
 pub type Second = Int
 
-// Which end of a window a time is for. A date alone means all of that day, so the two differ.
+// Which end of a window a time is for. An end takes in all of a date that's written alone, and all
+// of a 59th second, so the two differ.
 pub type Edge = start | end
 
 pub table TimeError | message: Str {
@@ -32,10 +33,21 @@ const clock_characters = ascii_set("0123456789:")
 
 // Reads a date, then a time of day if there is one, and then an offset if there is one.
 pub fn parse(text: Str, edge: Edge) -> Second {
+  // An ending with 59 seconds covers that second, and none of the next minute. No other time of day
+  // is moved.
+  claim if succeeds {
+    read_clock never called
+      or (last read_date(_) returned date
+        and last read_clock(_) returned seconds
+        and last read_offset(_) returned east
+        and result == date.0 + seconds - east + Int(edge == :end and seconds % 60 == 59))
+  }
+
   (midnight, after_date) = read_date(text.trim())
   (clock, ending) = split_clock(after_date)
   since_midnight = match (clock, edge) {
-    (some(written), _) => read_clock(written)
+    (some(written), :start) => read_clock(written)
+    (some(written), :end) => closing_time(read_clock(written))
     (none, :start) => 0
     (none, :end) => day
   }
@@ -44,6 +56,11 @@ pub fn parse(text: Str, edge: Edge) -> Second {
   is_timestamp = after_date.starts_with("T") or (clock else "").count(":") == 2
   if has_other_meaning(ending.trim(), is_timestamp) { fail TimeError.unclear_offset }
   midnight + since_midnight - offset
+}
+
+// Teams write 23:59:59 for the last second of a sale, so it stops as the next minute begins.
+fn closing_time(since_midnight: Int) -> Int {
+  if since_midnight % minute == 59 { since_midnight + 1 } else { since_midnight }
 }
 
 // Returns the start of the date as if it were in UTC, and the text after it.

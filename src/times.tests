@@ -35,6 +35,21 @@ test "24:00 is the next day's midnight" {
   expect as_end("2028-02-28T24:00Z") == "2028-02-29 08:00:00"
 }
 
+test "an ending with 59 seconds stops as the next minute begins" {
+  expect as_end("{singles_day()} 21:59:59") == "2026-11-11 22:00:00"
+  expect as_end("2026-11-11 9:07:59") == "2026-11-11 09:08:00"
+  expect as_end("2026-12-31 23:59:59") == "2027-01-01 00:00:00"
+  expect as_end("2026-11-11T23:59:59+05:45") == "2026-11-12 02:15:00"
+  expect parse("2026-11-11 24:00:59", :end) fails :bad_clock
+}
+
+test "a start with 59 seconds isn't moved, and nor is any other ending" {
+  expect as_start("2026-11-11 23:59:59") == "2026-11-11 23:59:59"
+  expect as_end("2026-11-11 23:59:58") == "2026-11-11 23:59:58"
+  expect as_end("2026-11-11 23:59") == "2026-11-11 23:59:00"
+  expect as_end("2026-11-11 20:00:00+07:59") == "2026-11-11 20:01:00"
+}
+
 test "a date alone covers all of that day" {
   date = singles_day()
   expect as_start(date) == "2026-11-11 00:00:00"
@@ -107,6 +122,7 @@ test "a malformed offset is refused" {
 type OffsetMinutes = Int where -840 <= it <= 840
 
 type MinuteOfDay = Int where 0 <= it <= 24 * 60
+type ClockMinute = Int where 0 <= it < 24 * 60  // This leaves out 24:00.
 
 // Runs the test once with a leading zero, and once without.
 fn each_clock(minutes: MinuteOfDay) -> Text {
@@ -145,6 +161,14 @@ test "every offset can be stated in ways that have no other meaning" (offset: Of
   expect parse("{each_form(1970, 1, 1)}{ending}", :start) == -offset * 60
 }
 
+test "an ending with 59 seconds has that second, and none of the next minute" (at: ClockMinute) {
+  zone = each("", "Z", "+05:45", " UTC-12")
+  last_second = "2026-11-11 {each_clock(at)}:59{zone}"
+  end = parse(last_second, :end)
+  expect parse(last_second, :start) < end
+  expect end == parse("2026-11-11 {each_clock(at + 1)}{zone}", :start)
+}
+
 test "glibc and Stet's own calendar agree" (
   date: time.Date,
   clock: time.TimeOfDay,
@@ -154,7 +178,8 @@ test "glibc and Stet's own calendar agree" (
   text = "{date}T{clock.hour.zero_pad(2)}:{clock.minute.zero_pad(2)}:{clock.second.zero_pad(2)}"
     + "{sign}{(offset.abs() / 60).zero_pad(2)}:{(offset.abs() % 60).zero_pad(2)}"
   expected = date.start_of_day().seconds() + clock.ms_since_midnight() / 1000 - offset * 60
-  expect parse(text, each(Edge.all)) == expected
+  expect parse(text, :start) == expected
+  expect parse(text, :end) == if clock.second == 59 { expected + 1 } else { expected }
 }
 
 test "any ending after a date is read or refused, without a panic" (ending: Text) {

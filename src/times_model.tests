@@ -45,13 +45,14 @@ fn Reader.date(edit self) -> time.Date? {
   none
 }
 
-fn Reader.clock(edit self) -> Int? {
+fn Reader.clock(edit self, edge: Edge) -> Int? {
   hours = try @number([1, 2])
   if not @skip(":") { return none }
   minutes = try @number([2])
   seconds = if @skip(":") { try @number([2]) } else { 0 }
   total = hours * 3_600 + minutes * 60 + seconds
-  if minutes < 60 and seconds < 60 and total <= 86_400 { total } else { none }
+  if minutes >= 60 or seconds >= 60 or total > 86_400 { return none }
+  if edge == :end and seconds == 59 { hours * 3_600 + (minutes + 1) * 60 } else { total }
 }
 
 fn Reader.offset(edit self, may_be_range: Bool) -> Int? {
@@ -81,7 +82,14 @@ fn model_parse(text: Str, edge: Edge) -> Int? {
   has_clock = has_t or reader.digit_count() > 0
   if not (has_clock or has_space or reader.rest.is_empty()) { return none }
   size_before = reader.rest.size
-  since_midnight = if has_clock { try reader.clock() } else if edge == :end { 86_400 } else { 0 }
+  since_midnight = if has_clock {
+    try reader.clock(edge)
+  } else if edge == :end {
+    86_400
+  } else {
+    0
+  }
+
   has_seconds = size_before - reader.rest.size > "00:00".size
 
   reader.skip_blanks()
