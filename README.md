@@ -31,6 +31,8 @@ Give it any number of JSON files in UTF-8, such as one for each team. Each may h
 
 A product that's in no sample basket gets a basket of one unit alone, named as in `mask (in no basket)`. These follow the sample baskets, in the order of the products, and are checked like any other.
 
+Spell a group the same way in every file. Two names that differ only in the case of A to Z or in spaces, such as `mall` and `Mall `, are refused.
+
 ### Times
 - A date is `2026-11-11`, `2026/11/11`, `2026.11.11` or `2026年11月11日`. A time of day such as `20:00` or `20:00:30` may follow, after a space or a `T`, or straight after `日`.
 - `24:00` is the midnight that ends the day. A date alone starts at 00:00 and ends at 24:00.

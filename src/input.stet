@@ -47,6 +47,9 @@ data BestDealJson { id: Name, basket: Text, price: Yuan, starts: Text, ends: Tex
 
 data StepJson { spend: PositiveYuan, off: Yuan }
 
+// How a promotion spelled the name of a group.
+data GroupUse { spelling: Text, promotion_id: Text }
+
 fn is_printable_name(name: Str) -> Bool {
   not name.is_blank() and not name.char_list().any(c => c.is_unsafe_to_print())
 }
@@ -63,13 +66,17 @@ pub fn read(sources: [Source]) -> Festival {
     }
   }
 
+  var first_uses = Map<Text, GroupUse>()
   for (name, file) in files {
     for entry in file.baskets {
       at_entry(name, "basket", entry.id, () => add_basket(edit festival, entry))
     }
 
     for entry in file.promotions {
-      at_entry(name, "promotion", entry.id, () => add_promotion(edit festival, entry))
+      at_entry(name, "promotion", entry.id, () => {
+        add_promotion(edit festival, entry)
+        check_groups(edit first_uses, entry)
+      })
     }
   }
 
@@ -142,6 +149,21 @@ fn add_promotion(edit festival: Festival, entry: PromotionJson) {
     min_spend: entry.min_spend.units,
     discount: in_fen(entry.discount),
   })
+}
+
+// Names that nearly match were meant as one group, but their promotions would be combined.
+// `first_uses` is keyed by the name in lower case, with no ordinary or full-width spaces.
+fn check_groups(edit first_uses: Map<Text, GroupUse>, entry: PromotionJson) {
+  for group in entry.groups {
+    key = group.replace(" ", "").replace("\u{3000}", "").lower_ascii()
+    first = first_uses.get_or_insert(key, GroupUse { spelling: group, promotion_id: entry.id })
+    if first.spelling != group {
+      fail problem(
+        "its group \"{group}\" differs only in case or spaces from \"{first.spelling}\" "
+          + "in promotion \"{first.promotion_id}\""
+      )
+    }
+  }
 }
 
 fn add_best_deal(edit festival: Festival, entry: BestDealJson) {

@@ -118,6 +118,38 @@ test "a best deal needs a known basket and an id of its own" {
   expect refusal([deal, deal, shop, sale]) == `2.json: best deal "best": is listed twice`
 }
 
+// The refusal of a file for each list of groups, with one promotion in each, on different days.
+fn refusal_of_groups(lists: [Str]) -> Text {
+  var files: List<Text> = [shop]
+  for i, groups in lists {
+    file = sale.replace("sale", "p{i}").replace("01-01", "01-{i + 1}")
+    files.push(file.replace(`["price"]`, groups))
+  }
+
+  refusal(files.map(text => text[..]))
+}
+
+test "group names that differ only in case or spaces are refused" {
+  other = each("Mall ", "MALL", " mall", "m a  ll", "ma\u{3000}ll", "\u{3000}mAl l\u{3000}")
+  (first, second) = each(("mall", other), (other, "mall"))
+  expect refusal_of_groups(["[\"a\", \"{first}\"]", `["a"]`, "[\"b\", \"{second}\"]"])
+    == "4.json: promotion \"p2\": its group \"{second}\" differs only in case or spaces from "
+      + "\"{first}\" in promotion \"p0\""
+}
+
+test "two spellings of a group are refused within one promotion" {
+  expect refusal_of_groups([`["mall", "Mall"]`]).ends_with(`from "mall" in promotion "p0"`)
+}
+
+test "group names that are the same, or differ in any other way, are accepted" {
+  lists = each(
+    [`["Mall ", "Mall "]`, `["Mall "]`],
+    [`["mall"]`, `["malls", "ma-ll", "ma_ll", "ｍall", "ma\u00a0ll"]`],
+    [`["é", "ｍ"]`, `["É", "Ｍ"]`],
+  )
+  expect refusal_of_groups(lists) == "accepted"
+}
+
 test "a forgotten file is noticed" {
   expect refusal([shop]) == "none of the files has any promotions"
   expect refusal([`{}`]) == "none of the files has any baskets"

@@ -387,6 +387,24 @@ test "a sale that starts and ends at 23:59:59 beats a deal that ends then" with 
   expect_for_serum(schedule, CommandResult { exit_code: 1, stdout: expected })
 }
 
+test "group names that nearly match exit with 2, and are both named" with scenarios {
+  schedule = `
+    {"promotions": [
+      {"id": "first", "kind": "coupon", "starts": "2026-11-11 00:00", "ends": "2026-11-12 00:00",
+       "discount": {"off_total": 50}, "groups": ["ONE"]},
+      {"id": "second", "kind": "coupon", "starts": "2026-11-11 00:00", "ends": "2026-11-12 00:00",
+       "discount": {"off_total": 45}, "groups": ["OTHER"]}
+    ]}
+    `
+  (one, other) = each(("mall", "Mall "), ("店铺券", "店铺\u{3000}券"))
+  message = "overlaps: schedule: promotion \"second\": its group \"{other}\" differs only in case "
+    + "or spaces from \"{one}\" in promotion \"first\"\n"
+  expect_for_serum(schedule.replace("ONE", one).replace("OTHER", other), CommandResult {
+    exit_code: 2,
+    stderr: message,
+  })
+}
+
 test "bad input exits with 2, and prints no report" with scenarios {
   with_tool(() => {
     expect run_command("shop x")
