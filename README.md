@@ -56,6 +56,12 @@ The last two are shared among the covered lines by price. Going through the bask
 
 Every permitted combination is tried, so each further promotion that stacks on the same basket at the same moment doubles the time: 24 take about a second, and 30 about a minute. That is paid for each basket, and again whenever one of its promotions opens or closes. So a gift set of 10 products, each with its own presale and flash discount, takes half a minute over a festival with 22 daily sales. Exclusive groups cut that down, but 200 promotions in four groups still take 2 seconds if they're all open at once. Thousands are quick if few are open together.
 
+Before it tries any, it writes a line to standard error for each basket with more than 20 promotions open at one second, and then runs in full:
+
+    overlaps: "gift set" has 27 promotions open at 2026-11-02 20:00:00, so this may take long
+
+That counts the promotions that cover any of the basket's products, whatever their groups or minimum spends. It gives the highest count, and the first second with that count.
+
 ## What's proved, and what's tested
 The proofs start from the festival as it was read, and cover the runs that finish. A combination is *allowed* at a second if its promotions are all open then, are each used once in the order above, and share no exclusive group. src/rules.stet defines the claims' terms.
 

@@ -65,8 +65,14 @@ pub fn Basket.list_prices(self) -> List<Fen> {
   @lines.map(line => line.product.price * line.quantity)
 }
 
-pub fn Promotion.covers(self, product: Product) -> Bool {
+fn Promotion.covers(self, product: Product) -> Bool {
   if @products is some(ids) { ids.has(product.id) } else { true }
+}
+
+pub fn Promotion.covers_any(self, basket: Basket) -> Bool {
+  claim result == rules.is_relevant(self, basket)
+
+  basket.lines.any(line => @covers(line.product))
 }
 
 pub fn Promotion.offer_for(self, basket: Basket) -> Offer {

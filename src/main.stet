@@ -7,6 +7,7 @@ import system
 import ./audit { Audit, is_safe }
 import ./input { InputError, Source }
 import ./report
+import ./warnings
 
 // Finds the moments when overlapping promotions push a cosmetic's price below its floor.
 data Options {
@@ -48,6 +49,9 @@ fn main() -> u8 {
     last cli.read<Options> returned given and sources.size == given.files.size
   }
 
+  // It only warns once the input is accepted, and before any combination is tried.
+  claim before io.print_error(_) { input.read(_) returned _ and Audit.of never called }
+
   // What it writes is the report of the audit of what it read.
   claim before Audit.of(given) { last input.read(_) returned given }
   claim before report.text(found) { last Audit.of(_) returned found }
@@ -59,6 +63,8 @@ fn main() -> u8 {
   festival = input.read(options.files.map(read_source)) catch e {
     return io.report(bad_input, "overlaps: {system.unquoted_line(e.message)}")
   }
+
+  for warning in warnings.of(festival) { io.print_error("overlaps: {warning}") }
 
   findings = Audit.of(festival)
   io.write_stdout(report.text(findings)) catch e {

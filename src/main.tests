@@ -405,6 +405,44 @@ test "group names that nearly match exit with 2, and are both named" with scenar
   })
 }
 
+test "a basket with 21 promotions open gets a warning, and its report in full" with scenarios {
+  coupon = `
+    {"id": "cNUMBER", "kind": "coupon", "starts": "2026-11-11 CLOCK", "ends": "2026-11-12 00:00",
+     "discount": {"off_total": NUMBER}, "groups": ["shop"]}
+    `
+  coupons = List.filled_by(21, i => {
+    coupon.replace("NUMBER", "{i + 1}").replace("CLOCK", if i < 20 { "00:00" } else { "20:00" })
+  })
+
+  expected = """
+    Times are Beijing time (+08:00). A period stops as its "until" second begins.
+
+    PRICE TIMELINES
+
+    serum alone: 1 × serum, list price ¥329.00
+      from                 until                 lowest  combination
+      2026-11-11 00:00:00  2026-11-11 20:00:00  ¥309.00  c20
+      2026-11-11 20:00:00  2026-11-12 00:00:00  ¥308.00  c21
+
+    BREACHES OF THE FLOOR
+
+    None.
+
+    BEST DEALS THAT ARE BEATEN
+
+    None.
+
+    Found 0 breaches, and 0 periods in which a best deal is beaten.
+
+    """
+  warning = "overlaps: \"serum alone\" has 21 promotions open at 2026-11-11 20:00:00, "
+    + "so this may take long\n"
+  expect_for_serum("\{\"promotions\": [{coupons.join(", ")}]}", CommandResult {
+    stdout: expected,
+    stderr: warning,
+  })
+}
+
 test "bad input exits with 2, and prints no report" with scenarios {
   with_tool(() => {
     expect run_command("shop x")

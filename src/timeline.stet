@@ -113,7 +113,7 @@ fn relevant_in_order(basket: Basket, promotions: [Promotion]) -> List<Size> {
       relevant[j] < at and every i in 0..j { relevant[i] < relevant[j] }
     }
 
-    if basket.lines.any(line => promotion.covers(line.product)) { relevant.push(at) }
+    if promotion.covers_any(basket) { relevant.push(at) }
   }
 
   relevant.sorted_by(at => (Int(promotions[at].kind), at))

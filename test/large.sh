@@ -22,7 +22,7 @@ festival() {
 
 expect_breaches() {
   code=0
-  "$PROGRAM" festival.json > out || code=$?
+  "$PROGRAM" festival.json > out 2> err || code=$?
   test "$code" = 1
   tail -n 1 out | grep -q "^Found $1 breach"
 }
@@ -30,8 +30,24 @@ expect_breaches() {
 # Each of 2,000 coupons overlaps the next by one second, in each of 10 baskets.
 festival 2000 30 31 99 10 > festival.json
 expect_breaches 19,990
+test ! -s err
 
 # Of four million combinations, only the one with all 22 coupons is below the floor.
 festival 22 0 60 79 1 > festival.json
 expect_breaches 1
 grep -q 'costs ¥78.00' out
+echo 'overlaps: "b0" has 22 promotions open at 2026-11-11 00:00:00, so this may take long' | diff - err
+
+expect_same_run() {
+  code=0
+  "$PROGRAM" festival.json > again || code=$?
+  test "$code" = 1
+  diff out again
+}
+
+# It makes no difference if the warning meets a full disk, a closed stream or a pipe with no reader.
+expect_same_run 2> /dev/full
+expect_same_run 2>&-
+mkfifo pipe
+exec 3<> pipe 4> pipe 3<&-
+expect_same_run 2>&4
