@@ -211,19 +211,17 @@ pub fn Audit.of(festival: Festival) -> Audit {
 pub fn Audit.is_clear(self) -> Bool { @breaches.is_empty() and @undercuts.is_empty() }
 
 fn all_breaches(timelines: [Timeline]) -> List<Breach> {
+  claim every breach in result {
+    any timeline in timelines { is_found_in(breach, timeline) }
+  }
+
   claim every timeline in timelines { has_breaches_of(result, timeline) }
 
   timelines.flat_map(breaches_in).sorted_by(breach => breach.period.window.start)
 }
 
 fn breaches_in(timeline: Timeline) -> List<Breach> {
-  claim every breach in result {
-    breach.basket == timeline.basket
-      and is_below_floor(breach.period.prices, breach.line, breach.basket)
-      and timeline.by_line.get(breach.line) is some(periods)
-      and periods.has(breach.period)
-  }
-
+  claim every breach in result { is_found_in(breach, timeline) }
   claim has_breaches_of(result, timeline)
 
   var breaches = List<Breach>()

@@ -1,6 +1,14 @@
 // Shows that looking at a timeline's periods misses no second and no combination.
 part of audit
 
+// The breach is one of the timeline's periods in which its line is below the floor.
+spec fn is_found_in(breach: Breach, timeline: Timeline) -> Bool {
+  breach.basket == timeline.basket
+    and is_below_floor(breach.period.prices, breach.line, breach.basket)
+    and timeline.by_line.get(breach.line) is some(periods)
+    and periods.has(breach.period)
+}
+
 spec fn has_breaches_of(breaches: [Breach], timeline: Timeline) -> Bool {
   every line, periods in timeline.by_line {
     every period in periods {
