@@ -44,6 +44,8 @@ Spell a group the same way in every file. Two names that differ only in the case
 ### Discounts
 Presales apply first, then flash discounts, then coupons. Within a kind they apply as listed, and the files count in the order given. Each works on the prices that the earlier ones left, of the lines that it covers, and only if those add up to its `min_spend`. A line is all the units of one product.
 
+**The order of the files can change the verdict, so list the promotions as the checkout applies them.** No other order is tried. On ¥300 with a floor of ¥200, 20% off and then ¥45 off is a breach at ¥195, and the other way round is clear at ¥204.
+
 | `discount` | What it does |
 |-|-|
 | `{"percent_off": 15}` | Takes 15% off each line (85折). The discount is rounded to the nearest fen, and a half goes up |
@@ -54,7 +56,7 @@ Presales apply first, then flash discounts, then coupons. Within a kind they app
 
 The last two are shared among the covered lines by price. Going through the basket in order, the lines so far get `discount × their price ÷ the price of all covered lines`, rounded down. Nothing goes below ¥0.
 
-Every permitted combination is tried, so each further promotion that stacks on the same basket at the same moment doubles the time: 24 take about a second, and 30 about a minute. That is paid for each basket, and again whenever one of its promotions opens or closes. So a gift set of 10 products, each with its own presale and flash discount, takes half a minute over a festival with 22 daily sales. Exclusive groups cut that down, but 200 promotions in four groups still take 2 seconds if they're all open at once. Thousands are quick if few are open together.
+Every permitted combination is tried, so each further promotion that stacks on the same basket at the same moment doubles the time: 24 take about a second, and 30 about a minute. That is paid for each basket, and again whenever one of its promotions opens or closes. So a gift set of 10 products, each with its own presale and flash discount, takes half a minute over a festival with 22 daily sales. Exclusive groups cut that down, but 200 promotions in four groups still take 2 seconds if they're all open at once. Thousands are quick if few are open together, but each added basket costs as much as a sample: 1,000 products under 2,000 shop-wide sales take 40 seconds and 4 GB, for a report of four million lines.
 
 Before it tries any, it writes a line to standard error for each basket with more than 20 promotions open at one second, and then runs in full:
 
@@ -66,17 +68,20 @@ That counts the promotions that cover any of the basket's products, whatever the
 The proofs start from the festival as it was read, and cover the runs that finish. A combination is *allowed* at a second if its promotions are all open then, are each used once in the order above, and share no exclusive group. src/rules.stet defines the claims' terms.
 
 These are proved:
+- Every sample basket is checked, and every product is in at least one checked basket. A basket is only added for a product that no sample basket has, and holds one unit of it.
 - Each basket's timeline covers every second of the festival once, and a period only ends where its combination changes.
 - The combination of each period and each finding is allowed at every one of its seconds, and applying its discounts in order gives its prices to the fen.
 - At none of those seconds is an allowed combination cheaper: in total, or for a breach, on that line.
-- Every second at which an allowed combination takes a sample basket's line below its floor, or beats a best deal while it's advertised, is in a finding. Every finding is real, and each list of them is in order of their starts.
+- Every second at which an allowed combination takes a checked basket's line below its floor, or beats a best deal while it's advertised, is in a finding. Every finding is real, and each list of them is in order of their starts.
 - A finding's sentence has the finding's price, and its table, which works the prices out afresh, ends at that same price. Printing an amount and laying out the cells are only tested.
-- Once it has read a festival, the command exits with 0 only if there's no such second. It exits with 1 only if it has a finding, and with either code only after writing the report.
+- Once it has read a festival, the command exits with 0 only if every product was checked and there's no such second. It exits with 1 only if it has a finding, and with either code only after writing the report.
 - A discount follows the arithmetic above. It never raises a price, takes one below zero or changes a line that it doesn't cover, and a coupon's shares add up exactly.
 
 These are only tested:
-- Reading and printing times, which calls glibc's `strptime`, `timegm` and `gmtime_r` in a sandbox (src/libc.c). Reading is compared with a second calendar, and with a plain reader on mistyped times in every form of date. That a date is on the calendar is checked on every call.
-- Reading the files. Generated festivals are written out and read back.
+- Reading and printing times, which calls glibc's `strptime`, `timegm` and `gmtime_r` in a sandbox (src/libc.c). Reading is compared with a second calendar, and with a plain reader on mistyped times in every form of date. That a date is on the calendar is checked on every call. One step is proved: once a date, a time of day and an offset have been read, an ending with 59 seconds stops exactly one second later, and no other time of day is moved.
+- Reading the files, and refusing group names that nearly match. Generated festivals are written out and read back.
+- The warning of a long run, and that losing it changes nothing. Its count is compared with counting at every second. It's proved only that no warning comes before the input is accepted, or after the search has begun.
+- The names and order of the added baskets, and that each is added once.
 - Which of two equally cheap combinations is shown, that a finding is listed once and lasts as long as it can, and the order of findings that start together. The whole audit is compared with a model that prices every subset of the promotions at every second.
 - The rest of the report's text, including that it prints every timeline and finding. Each row of a finding's table is compared with that model.
 - That the command finishes without a panic, and its other exit codes.
