@@ -55,6 +55,8 @@ proof fn breach_is_found(
   second_has_period(timeline.by_line[line], span.start, span.end, second)
   period = timeline.by_line[line].first_where(each => is_during(second, each.window)) else return
   prove is_lowest(period, line, basket, promotions)
+
+  // Some combination is below the floor then, so the lowest one is too.
   prove is_below_floor(period.prices, line, basket)
 }
 
