@@ -37,6 +37,20 @@ pub fn span_of(windows: [Window]) -> Window? {
   span
 }
 
+// Returns the same seconds in order, with the windows that touch or overlap joined into one.
+pub fn joined(windows: [Window]) -> List<Window> {
+  var found = List<Window>()
+  for window in windows.sorted_by(each => each.start) {
+    if edit found.last() is some(last) and window.start <= last.end {
+      last = Window { start: last.start, end: max(last.end, window.end) }
+    } else {
+      found.push(window)
+    }
+  }
+
+  found
+}
+
 // No window opens or closes during the stretch, so its first second stands for all the others.
 pub spec fn is_steady(stretch: Window, windows: [Window]) -> Bool {
   every window in windows {

@@ -26,3 +26,9 @@ test "the span runs from the first start to the last end" {
   expect span_of([window(5, 6), window(1, 3), window(2, 9)]) == window(1, 9)
   expect span_of([]) is none
 }
+
+test "windows that touch or overlap are joined, and a gap of one second keeps them apart" {
+  expect joined([window(11, 20), window(5, 10), window(0, 5), window(12, 13), window(19, 21)])
+    == [window(0, 10), window(11, 21)]
+  expect joined([]).is_empty()
+}
