@@ -59,6 +59,8 @@ fn basket_of_one(product: Product) -> Basket {
 // The least that all of the line's units may cost together.
 pub fn Line.floor(self) -> Fen { @product.floor * @quantity }
 
+pub fn Line.label(self) -> Text { "{@quantity} × {@product.id}" }
+
 pub fn Basket.list_prices(self) -> List<Fen> {
   claim result == rules.list_prices_of(self)
 

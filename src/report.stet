@@ -2,7 +2,7 @@
 import unicode
 import ./audit { Audit, Breach, Undercut }
 import ./discounts { Discount, Fen, Offer }
-import ./festival { Basket, Line }
+import ./festival { Basket }
 import ./rules { after_all, is_reproducible }
 import ./timeline { Period, Timeline }
 import ./times
@@ -60,7 +60,7 @@ fn breach_text(breach: Breach) -> Text {
 
   line = breach.basket.lines[breach.line]
   price = breach.period.prices[breach.line]
-  finding = "In \"{breach.basket.id}\", {line_text(line)} {costs_text(price)}, "
+  finding = "In \"{breach.basket.id}\", {line.label()} {costs_text(price)}, "
     + "which is {yuan(line.floor() - price)} below its floor of {yuan(line.floor())}.\n"
   finding_text(finding, breach.basket, breach.period)
 }
@@ -103,7 +103,7 @@ fn working(basket: Basket, period: Period) -> Text {
 
   var prices = basket.list_prices()
   var heading: List<Text> = ["after", "discount"], alignments: List<unicode.Align> = [:left, :left]
-  heading.append(basket.lines.map(line_text) + ["total"])
+  heading.append(basket.lines.map(line => line.label()) + ["total"])
   alignments.grow_to(heading.size, :right)
 
   var rows: List<List<Text>> = [heading, working_row("(list price)", "", prices)]
@@ -149,10 +149,8 @@ fn window_text(window: Window) -> Text {
   "{times.beijing_text(window.start)} until {times.beijing_text(window.end)} ({length})\n"
 }
 
-fn line_text(line: Line) -> Text { "{line.quantity} × {line.product.id}" }
-
 fn basket_text(basket: Basket) -> Text {
-  items = basket.lines.map(line_text).join(", ")
+  items = basket.lines.map(line => line.label()).join(", ")
   "{basket.id}: {items}, list price {yuan(basket.list_prices().sum())}"
 }
 
