@@ -95,7 +95,7 @@ spec fn windows_of(festival: Festival) -> [Window] {
     + festival.best_deals.map(deal => deal.window)
 }
 
-fn span_of(festival: Festival) -> Window {
+pub fn span_of(festival: Festival) -> Window {
   claim is_span_of(result, windows_of(festival))
   claim every promotion in festival.promotions {
     result.start <= promotion.window.start and promotion.window.end <= result.end
@@ -236,7 +236,7 @@ fn breaches_in(timeline: Timeline) -> List<Breach> {
   breaches
 }
 
-fn all_undercuts(deals: [BestDeal], timelines: [Timeline]) -> List<Undercut> {
+pub fn all_undercuts(deals: [BestDeal], timelines: [Timeline]) -> List<Undercut> {
   claim every undercut in result {
     deals.has(undercut.deal) and any timeline in timelines { is_cut_from(undercut, timeline) }
   }

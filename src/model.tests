@@ -1,11 +1,12 @@
 // Compares the audit with a slow model, which prices every subset of the promotions at every
 // second. The model follows README.md's words, and shares no logic with the program.
 import random
-import ./audit { Audit }
+import ./audit { Audit, Undercut }
 import ./discounts { Discount }
 import ./festival { Basket, BestDeal, Festival, Kind, Line, Product, Promotion }
 import ./samples { window }
 import ./timeline { Period }
+import ./top_up { TopUpAudit }
 import ./windows { Window }
 
 const seconds = 8
@@ -244,6 +245,10 @@ fn model_undercuts(festival: Festival) -> List<Finding> {
   by_start(findings)
 }
 
+fn finding_of(undercut: Undercut) -> Finding {
+  Finding { basket: undercut.basket, subject: undercut.deal.id, row: row_of(undercut.period) }
+}
+
 fn check_audit(festival: Festival) {
   found = Audit.of(festival)
   expect found.timelines.map(timeline => (timeline.basket, timeline.total.map(row_of)))
@@ -255,12 +260,7 @@ fn check_audit(festival: Festival) {
   })
 
   expect breaches == model_breaches(festival)
-
-  undercuts = found.undercuts.map(undercut => {
-    Finding { basket: undercut.basket, subject: undercut.deal.id, row: row_of(undercut.period) }
-  })
-
-  expect undercuts == model_undercuts(festival)
+  expect found.undercuts.map(finding_of) == model_undercuts(festival)
 }
 
 const festival_count = 500
@@ -303,4 +303,112 @@ test "the model's festivals are a real mix" {
 
   expect 100 < with_breaches < 450 and 100 < with_undercuts < 450
   expect with_two_baskets_undercut > 30 and with_ties > 30 and with_added_basket_breached > 30
+}
+
+// The samples and every built basket, by rank.
+pub fn model_tried(festival: Festival, most_units: Int) -> List<Basket> {
+  var tried = copy festival.baskets
+  for a in festival.products {
+    for m in 1..=most_units {
+      first = Line { product: a, quantity: m }
+      tried.push(Basket { id: "{m} × {a.id}", lines: [first] })
+      for b in festival.products.filter(each => each.id != a.id) {
+        for n in 1..=most_units - m {
+          second = Line { product: b, quantity: n }
+          tried.push(Basket { id: "{m} × {a.id} + {n} × {b.id}", lines: [first, second] })
+        }
+      }
+    }
+  }
+
+  tried.sorted_by(
+    basket => (
+      basket.lines.sum(line => line.quantity),
+      festival.baskets.find(basket) else festival.baskets.size,
+      basket.lines.size,
+      basket.lines.map(line => (festival.products.find(line.product) else -1, line.quantity)),
+    )
+  )
+}
+
+// A product's price in one period of one basket.
+data Priced { basket: Basket, line: Line, price: Int, row: Row }
+
+// Every quantity in these baskets divides 60, so this is exact.
+fn per_60_units(amount: Int, line: Line) -> Int { amount * 60 / line.quantity }
+
+fn margin_of(priced: Priced) -> Int {
+  per_60_units(priced.price, priced.line) - 60 * priced.line.product.floor
+}
+
+// The product's lowest price, and the times when it's below its floor.
+fn model_low(festival: Festival, tried: [Basket], product: Product) -> (Priced, List<Window>) {
+  var all = List<Priced>()
+  for basket in tried {
+    for i, line in basket.lines {
+      if line.product != product { continue }
+      for row in model_rows(festival, basket, prices => prices[i]) {
+        all.push(Priced { basket, line, price: row.prices[i], row })
+      }
+    }
+  }
+
+  var times = List<Window>()
+  for second in 0..seconds {
+    if not all.any(each => margin_of(each) < 0 and each.row.start <= second < each.row.end) {
+      continue
+    }
+
+    if edit times.last() is some(last) and last.end == second {
+      last = window(last.start, second + 1)
+    } else {
+      times.push(window(second, second + 1))
+    }
+  }
+
+  (all.sorted_by(each => per_60_units(each.price, each.line))[0], times)
+}
+
+// Half of these have no samples, so that the built baskets decide more.
+pub fn some_top_up_festival(seed: u64) -> Festival {
+  festival = some_festival(seed / 2)
+  if seed % 2 == 0 { festival } else { Festival { ..festival, baskets: [], best_deals: [] } }
+}
+
+const top_up_festival_count = 200
+
+test "the top-up audit has the model's lows and times, in its order" {
+  most_units = each(1, 2, 4)
+  for seed in 0..top_up_festival_count {
+    festival = some_top_up_festival(u64(seed))
+    tried = model_tried(festival, most_units)
+    found = TopUpAudit.of(festival, most_units)
+    lows = found.lows.map(low => {
+      row = row_of(low.period)
+      (Priced { basket: low.basket, line: low.item(), price: low.price(), row }, low.below_floor)
+    })
+
+    expected = festival.products.map(product => model_low(festival, tried, product))
+    expect lows == expected.sorted_by(((priced, _)) => margin_of(priced))
+    expect found.undercuts.map(finding_of) == model_undercuts(festival)
+  }
+}
+
+test "the model's top-ups are a real mix" {
+  var in_sample = 0, first_of_pair = 0, second_of_pair = 0, with_gaps = 0, clear = 0
+  for seed in 0..top_up_festival_count {
+    festival = some_top_up_festival(u64(seed))
+    for low in TopUpAudit.of(festival, 4).lows {
+      if festival.baskets.has(low.basket) {
+        in_sample += 1
+      } else if low.basket.lines.size == 2 {
+        if low.line == 0 { first_of_pair += 1 } else { second_of_pair += 1 }
+      }
+
+      if low.below_floor.size > 1 { with_gaps += 1 }
+      if low.below_floor.is_empty() { clear += 1 }
+    }
+  }
+
+  expect [in_sample, first_of_pair, second_of_pair, with_gaps, clear].all(count => count > 10)
 }
