@@ -6,6 +6,7 @@ import ./festival { Basket }
 import ./rules { after_all, is_reproducible }
 import ./timeline { Period, Timeline }
 import ./times
+import ./top_up { Low, TopUpAudit }
 import ./windows { Window }
 
 type Percent = Decimal(2)
@@ -15,24 +16,42 @@ pub fn text(audit: Audit) -> Text {
   proved require every each in audit.undercuts { is_reproducible(each.period, each.basket) }
 
   sections = [
-    "Times are Beijing time (+08:00). A period stops as its \"until\" second begins.\n",
     section("PRICE TIMELINES", audit.timelines.map(timeline_text)),
     section("BREACHES OF THE FLOOR", audit.breaches.map(breach_text)),
-    section("BEST DEALS THAT ARE BEATEN", audit.undercuts.map(undercut_text)),
-    summary(audit),
   ]
-  sections.join("\n")
+  whole_report(sections, audit.breaches.size.with_noun("breach", "breaches"), audit.undercuts)
+}
+
+pub fn top_up_text(audit: TopUpAudit) -> Text {
+  proved require every low in audit.lows { is_reproducible(low.period, low.basket) }
+  proved require every each in audit.undercuts { is_reproducible(each.period, each.basket) }
+
+  breached = audit.lows.filter(low => low.is_breach())
+  sections = [
+    section("LOWEST PRICE OF EACH PRODUCT", [lows_text(audit.lows)]),
+    section("WORST BREACH OF EACH PRODUCT", breached.map(worst_breach_text)),
+  ]
+  count = breached.size.with_noun("product", "products")
+  whole_report(sections, "{count} below the floor", audit.undercuts)
+}
+
+// Puts the sections among the parts that every report has. `breaches` counts them in the last line.
+fn whole_report(sections: [Text], breaches: Str, undercuts: [Undercut]) -> Text {
+  proved require every each in undercuts { is_reproducible(each.period, each.basket) }
+
+  periods = undercuts.size.with_noun("period", "periods")
+  parts = [
+    "Times are Beijing time (+08:00). A period stops as its \"until\" second begins.\n",
+    sections.join("\n"),
+    section("BEST DEALS THAT ARE BEATEN", undercuts.map(undercut_text)),
+    "Found {breaches}, and {periods} in which a best deal is beaten.\n",
+  ]
+  parts.join("\n")
 }
 
 fn section(title: Str, entries: [Text]) -> Text {
   body = if entries.is_empty() { "None.\n" } else { entries.join("\n") }
   "{title}\n\n{body}"
-}
-
-fn summary(audit: Audit) -> Text {
-  breaches = audit.breaches.size.with_noun("breach", "breaches")
-  undercuts = audit.undercuts.size.with_noun("period", "periods")
-  "Found {breaches}, and {undercuts} in which a best deal is beaten.\n"
 }
 
 fn timeline_text(timeline: Timeline) -> Text {
@@ -48,6 +67,33 @@ fn timeline_text(timeline: Timeline) -> Text {
 
   table_text = unicode.format_table(rows, [:left, :left, :right])
   "{basket_text(timeline.basket)}\n{indented(table_text)}"
+}
+
+fn lows_text(lows: [Low]) -> Text {
+  var rows: List<List<Text>> = [
+    ["line", "lowest", "floor", "margin", "from", "basket", "combination"],
+  ]
+  for low in lows {
+    rows.push([
+      low.item().label(),
+      yuan(low.price()),
+      yuan(low.item().floor()),
+      signed_yuan(low.margin()),
+      times.beijing_text(low.period.window.start),
+      low.basket.id,
+      combination_text(low.period.combination),
+    ])
+  }
+
+  indented(unicode.format_table(rows, [:left, :right, :right, :right]))
+}
+
+fn worst_breach_text(low: Low) -> Text {
+  proved require is_reproducible(low.period, low.basket)
+
+  heading = "In some basket, {low.item().product.id} is below its floor:\n"
+  breach_text(Breach { basket: low.basket, line: low.line, period: low.period })
+    + indented(heading + indented(low.below_floor.map(window_text).join("")))
 }
 
 fn breach_text(breach: Breach) -> Text {
@@ -160,5 +206,9 @@ fn combination_text(combination: [Offer]) -> Text {
 }
 
 fn yuan(amount: Fen) -> Text { "¥{amount / 100}.{(amount % 100).zero_pad(2)}" }
+
+fn signed_yuan(amount: Int) -> Text {
+  if amount < 0 { "-{yuan(-amount)}" } else { yuan(amount) }
+}
 
 fn indented(lines: Str) -> Text { lines.lines().map(line => "  {line}\n").join("") }

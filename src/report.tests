@@ -1,5 +1,5 @@
 import ./festival { Festival, Promotion }
-import ./model { model_prices, some_festival }
+import ./model { model_prices, some_festival, some_top_up_festival }
 
 // The amounts in a line of the report, in fen.
 fn amounts_in(line: Str) -> List<Int> {
@@ -72,6 +72,47 @@ test "the report has every finding in order, and counts them" (seed: u64) {
     == found.undercuts.map(undercut_text)
   expect report.lines().last()?.words().filter_map(word => word.to_int())
     == [found.breaches.size, found.undercuts.size]
+}
+
+test "the top-up table has a row for every product, in order" (seed: u64) {
+  found = TopUpAudit.of(some_top_up_festival(seed), 3)
+  entries = entries_under(top_up_text(found), "LOWEST PRICE OF EACH PRODUCT", "WORST")
+  expect entries.size == 1
+  expect entries[0].lines()[1..].map(row => row.words().list().join(" ")) == found.lows.map(low => {
+    line = low.basket.lines[low.line]
+    (price, floor) = (low.period.prices[low.line], line.product.floor * line.quantity)
+    "{line.quantity} × {line.product.id} {yuan(price)} {yuan(floor)} {signed_yuan(price - floor)} "
+      + "{time_text(low.period.window.start)} {low.basket.id} "
+      + combination_text(low.period.combination)
+  })
+}
+
+test "each product that's ever below its floor has an entry, with all of its times" (seed: u64) {
+  festival = some_top_up_festival(seed)
+  found = TopUpAudit.of(festival, 3)
+  report = top_up_text(found)
+  breached = found.lows.filter(low => not low.below_floor.is_empty())
+  entries = entries_under(report, "WORST BREACH OF EACH PRODUCT", "BEST DEALS")
+  expect entries.size == breached.size
+  for i, low in breached {
+    heading = "  In some basket, {low.item().product.id} is below its floor:\n"
+    (finding, some(listed)) = entries[i].cut_text(heading) else panic("the times are missing")
+    expect checked_prices(festival, low.basket, finding)[low.line] == amounts_in(finding)[0]
+    expect listed.lines().map(row => copy row) == low.below_floor.map(each => {
+      "    {time_text(each.start)} until {time_text(each.end)} ({each.end - each.start} s)"
+    })
+  }
+
+  expect entries_under(report, "BEST DEALS THAT ARE BEATEN", "Found")
+    == found.undercuts.map(undercut_text)
+  expect report.lines().last()?.words().filter_map(word => word.to_int())
+    == [breached.size, found.undercuts.size]
+}
+
+test signed_yuan {
+  -725 => "-¥7.25"
+  -1   => "-¥0.01"
+  0    => "¥0.00"
 }
 
 test yuan {
