@@ -1,6 +1,7 @@
 // Reads the teams' JSON files into one Festival. A mistake is refused and never skipped, since a
 // promotion that's left out could hide a breach.
 import json { Json }
+import ./built { MostUnits }
 import ./discounts { Discount, Fen }
 import ./festival { Basket, BestDeal, Festival, Kind, Line, Product, Promotion, Quantity }
 import ./rules { is_checked }
@@ -55,7 +56,8 @@ fn is_printable_name(name: Str) -> Bool {
 }
 
 // A file may name a product or a basket from any other file, whether that comes before it or after.
-pub fn read(sources: [Source]) -> Festival {
+// With `top_up`, baskets will be built, so the files needn't have any.
+pub fn read(sources: [Source], top_up: MostUnits? = none) -> Festival {
   claim if succeeds { is_checked(result) }
 
   files = sources.map(source => (source.name, decode(source)))
@@ -87,8 +89,13 @@ pub fn read(sources: [Source]) -> Festival {
   }
 
   // An all-clear here would most likely mean that a file was forgotten.
-  if festival.baskets.is_empty() { fail problem("none of the files has any baskets") }
+  if top_up is none and festival.baskets.is_empty() {
+    fail problem("none of the files has any baskets")
+  }
+
+  if festival.products.is_empty() { fail problem("none of the files has any products") }
   if festival.promotions.is_empty() { fail problem("none of the files has any promotions") }
+  if top_up is some(most_units) { check_built_totals(festival.products, most_units) }
   festival
 }
 
@@ -131,6 +138,16 @@ fn add_basket(edit festival: Festival, entry: BasketJson) {
   }
 
   festival.baskets.push(Basket { id: entry.id, lines })
+}
+
+// No pair costs more than the most units of its dearer product, so only those need adding up.
+fn check_built_totals(products: [Product], most_units: MostUnits) {
+  for product in products {
+    if product.price.checked_mul(most_units) is none {
+      line = Line { product, quantity: most_units }
+      fail problem("basket \"{line.label()}\": costs too much to add up")
+    }
+  }
 }
 
 fn add_promotion(edit festival: Festival, entry: PromotionJson) {

@@ -14,17 +14,17 @@ const sale = `
   }]}
   `
 
-fn read_texts(texts: [Str]) -> Festival {
+fn read_texts(texts: [Str], top_up: MostUnits? = none) -> Festival {
   var sources = List<Source>()
   for i, text in texts {
     sources.push(Source { name: "{i + 1}.json", contents: text.bytes })
   }
 
-  read(sources)
+  read(sources, top_up)
 }
 
-fn refusal(texts: [Str]) -> Text {
-  _ = read_texts(texts) catch e { return e.message }
+fn refusal(texts: [Str], top_up: MostUnits? = none) -> Text {
+  _ = read_texts(texts, top_up) catch e { return e.message }
   "accepted"
 }
 
@@ -155,6 +155,23 @@ test "a forgotten file is noticed" {
   expect refusal([`{}`]) == "none of the files has any baskets"
   expect refusal([`{"products": [{"id": "serum", "price": 9, "floor": 1}]}`, sale])
     == "none of the files has any baskets"
+}
+
+test "top-ups need products and promotions, but no baskets" {
+  products = `{"products": [{"id": "serum", "price": 9, "floor": 1}]}`
+  expect refusal([products, sale], 2) == "accepted"
+  expect refusal([products], 2) == "none of the files has any promotions"
+  expect refusal([sale.replace(`"products": ["serum"], `, "")], 2)
+    == "none of the files has any products"
+}
+
+test "a built basket that costs too much to add up is refused" {
+  // Seven of these cost the most that fits in 64 bits.
+  gold = `{"products": [{"id": "gold", "price": 13176245766935394.01, "floor": 0}]}`
+  expect refusal([shop, gold, sale], 7) == "accepted"
+  expect refusal([shop, gold, sale], 8) == `basket "8 × gold": costs too much to add up`
+  expect refusal([shop, gold.replace(".01", ".02"), sale], 7)
+    == `basket "7 × gold": costs too much to add up`
 }
 
 test "a value that's out of range or misspelled is refused with its place" {

@@ -31,7 +31,7 @@ fn main() -> u8 {
   // It exits with 0 only if it checked every product that it read, and no shopper could breach a
   // floor or beat a best deal.
   claim if result == 0 {
-    every input.read(_) returned given { is_safe(given, given.all_baskets()) }
+    every input.read(_, _) returned given { is_safe(given, given.all_baskets()) }
   }
 
   // It exits with 1 only for a finding.
@@ -41,19 +41,19 @@ fn main() -> u8 {
 
   // Either code means that the report was written, unless it was only asked for its usage.
   claim if result == 0 or result == 1 {
-    after input.read(_) returned _ { io.write_stdout returned _ }
+    after input.read(_, _) returned _ { io.write_stdout returned _ }
   }
 
   // It leaves out none of the files that it's given.
-  claim before input.read(sources) {
+  claim before input.read(sources, _) {
     last cli.read<Options> returned given and sources.size == given.files.size
   }
 
   // It only warns once the input is accepted, and before any combination is tried.
-  claim before io.print_error(_) { input.read(_) returned _ and Audit.of never called }
+  claim before io.print_error(_) { input.read(_, _) returned _ and Audit.of never called }
 
   // What it writes is the report of the audit of what it read.
-  claim before Audit.of(given) { last input.read(_) returned given }
+  claim before Audit.of(given) { last input.read(_, _) returned given }
   claim before report.text(found) { last Audit.of(_) returned found }
   claim before io.write_stdout(bytes) {
     last report.text(_) returned written and bytes == written.bytes
