@@ -1,4 +1,5 @@
 // Says which baskets may make a run long, without trying any combination.
+import ./built { MostUnits }
 import ./festival { Basket, Festival, Promotion }
 import ./times { Second }
 import ./windows { Window }
@@ -11,6 +12,23 @@ data Peak { count: Int, second: Second }
 // Returns a warning for each basket that has too many promotions open at once, in their order.
 pub fn of(festival: Festival) -> List<Text> {
   festival.all_baskets().filter_map(basket => warning_for(basket, festival.promotions))
+}
+
+// Likewise for the samples, and then for just the first such built basket by rank.
+pub fn of_top_ups(festival: Festival, most_units: MostUnits) -> List<Text> {
+  var found = festival.baskets.filter_map(basket => warning_for(basket, festival.promotions))
+
+  // Quantities don't change the count, so the first such basket has one unit of each product.
+  for batch in built.batches(festival.products, min(most_units, 2)) {
+    for basket in batch.baskets(festival.products) {
+      if warning_for(basket, festival.promotions) is some(warning) {
+        found.push(warning)
+        return found
+      }
+    }
+  }
+
+  found
 }
 
 fn warning_for(basket: Basket, promotions: [Promotion]) -> Text? {

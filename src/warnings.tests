@@ -1,4 +1,5 @@
 import ./festival { Line }
+import ./model { model_tried, some_top_up_festival }
 import ./samples { mask, one_serum, promotion, serum, window }
 
 type Start = Int where -4 <= it < 4
@@ -57,4 +58,26 @@ test "the warnings are in the order of the baskets, with the added ones last" {
   promotions = coupons(22, window(0, 2), ["mask"]) + coupons(21, window(5, 9), ["serum"])
   expect warnings_with([one_serum], promotions)
     == [warning("one", 21, "08:00:05"), warning("mask (in no basket)", 22, "08:00:00")]
+}
+
+test "top-ups warn of each sample, and then of one built basket" {
+  promotions = coupons(11, window(0, 9), ["serum"]) + coupons(10, window(4, 9), ["mask"])
+  festival = Festival { products: [mask, serum], baskets: [one_serum, gift_set], promotions }
+  expect of_top_ups(festival, 1) == [warning("gift set", 21, "08:00:04")]
+  expect of_top_ups(festival, 10)
+    == [warning("gift set", 21, "08:00:04"), warning("1 × mask + 1 × serum", 21, "08:00:04")]
+}
+
+test "top-ups warn of a product alone before a pair, and of no added basket" {
+  promotions = coupons(21, window(0, 9), ["serum"])
+  festival = Festival { products: [mask, serum], baskets: [], promotions }
+  expect of_top_ups(festival, 3) == [warning("1 × serum", 21, "08:00:00")]
+}
+
+test "the built basket that's warned of is the first of them all by rank" (seed: u64) {
+  most_units = each(1, 2, 4)
+  plain = Festival { ..some_top_up_festival(seed), baskets: [] }
+  promotions = plain.promotions.flat_map(promotion => List.filled(11, promotion))
+  all = model_tried(plain, most_units).filter_map(basket => warning_for(basket, promotions))
+  expect of_top_ups(Festival { ..plain, promotions }, most_units) == all.first_items(1)
 }
