@@ -29,6 +29,7 @@ None.
 - A period lasts as long as its combination stays the same. Findings are listed by when they start, and then in the order of their baskets and lines, or of their best deals.
 - With `--top-up`, a tie for a product's lowest price goes to the basket that ranks first, and then to its earliest period. Baskets rank by fewer units in all, then samples (in their order) before built ones, then fewer products, and then line by line: the product listed earlier, then the smaller quantity.
 - With `--top-up`, the rows go from the smallest margin per unit, with ties in the order of the products, and the breaches follow the rows. Prices and margins per unit are compared exactly. A product that's never discounted shows its list price from the start of the timelines.
+- Giving `--top-up` twice is refused.
 - Timelines run from the first start to the last end of any promotion or best deal.
 - A best deal that's above the list price is beaten by the list price.
 - An exclusive group holds for the whole basket, even if its promotions cover different products. A promotion may be in several groups.

@@ -1,22 +1,25 @@
-// overlaps FILE...
+// overlaps [--top-up N] FILE...
 //
 // Reads a festival from the teams' files, and prints its audit.
 import cli
 import io
 import system
 import ./audit { Audit, is_safe }
+import ./built { MostUnits }
 import ./input { InputError, Source }
 import ./report
+import ./top_up { TopUpAudit }
 import ./warnings
 
 // Finds the moments when overlapping promotions push a cosmetic's price below its floor.
 data Options {
-  files: Files,  // JSON files with the products, baskets, promotions and best deals
+  files: Files,        // JSON files with the products, baskets, promotions and best deals
+  top_up: MostUnits?,  // also try every basket of one or two products, with up to N units
 }
 
 type Files = List<cli.File> where it.size > 0
 
-Options is cli.Cli { files as "FILE" }
+Options is cli.Cli { files as "FILE", top_up as "--top-up N" }
 
 const found_problems: u8 = 1
 const bad_input: u8 = 2
@@ -25,6 +28,10 @@ const lost_output: u8 = 3
 fn read_source(file: cli.File) -> Source {
   contents = io.read(file.path()) catch e { fail InputError { message: "{e.unquoted()}" } }
   Source { name: file.text(), contents }
+}
+
+fn warn(messages: [Text]) {
+  for message in messages { io.print_error("overlaps: {message}") }
 }
 
 fn main() -> u8 {
@@ -59,17 +66,24 @@ fn main() -> u8 {
     last report.text(_) returned written and bytes == written.bytes
   }
 
-  options = cli.read<Options>("overlaps") catch e { return cli.report(e) }
-  festival = input.read(options.files.map(read_source)) catch e {
+  options = cli.read<Options>("overlaps", reject_repeats: true) catch e { return cli.report(e) }
+  festival = input.read(options.files.map(read_source), options.top_up) catch e {
     return io.report(bad_input, "overlaps: {system.unquoted_line(e.message)}")
   }
 
-  for warning in warnings.of(festival) { io.print_error("overlaps: {warning}") }
+  (text, is_clear) = if options.top_up is some(most_units) {
+    warn(warnings.of_top_ups(festival, most_units))
+    findings = TopUpAudit.of(festival, most_units)
+    (report.top_up_text(findings), findings.is_clear())
+  } else {
+    warn(warnings.of(festival))
+    findings = Audit.of(festival)
+    (report.text(findings), findings.is_clear())
+  }
 
-  findings = Audit.of(festival)
-  io.write_stdout(report.text(findings)) catch e {
+  io.write_stdout(text) catch e {
     return io.report(lost_output, "overlaps: the report is incomplete: {e}")
   }
 
-  if findings.is_clear() { 0 } else { found_problems }
+  if is_clear { 0 } else { found_problems }
 }
