@@ -1,4 +1,5 @@
 // Checks a festival by product, in its sample baskets and in every basket that's built.
+import parallel
 import ./audit { Undercut }
 import ./built { MostUnits }
 import ./discounts { Fen }
@@ -51,9 +52,9 @@ fn try_baskets(
   promotions: [Promotion],
   span: Window,
 ) {
-  for basket in baskets {
-    add_lows(edit lows, lows_in(Timeline.of(basket, promotions, span)))
-  }
+  // Each timeline is dropped as soon as its lows are known.
+  found = parallel.map(baskets, basket => lows_in(Timeline.of(basket, promotions, span)))
+  for later_lows in found { add_lows(edit lows, later_lows) }
 }
 
 // A low for each line of the basket.
