@@ -22,6 +22,15 @@ pub spec fn is_in_any(product: Product, baskets: [Basket]) -> Bool {
   }
 }
 
+// The basket has one of the products or two different ones, and at most that many units in all.
+pub spec fn is_built(basket: Basket, products: [Product], most_units: Int) -> Bool {
+  (every line in basket.lines { products.has(line.product) }) and match basket.lines {
+    [only] => only.quantity <= most_units
+    [first, last] => first.product != last.product and first.quantity + last.quantity <= most_units
+    else => false
+  }
+}
+
 pub spec fn list_prices_of(basket: Basket) -> [Int] {
   basket.lines.map(line => line.product.price * line.quantity)
 }

@@ -37,10 +37,29 @@ pub fn span_of(windows: [Window]) -> Window? {
   span
 }
 
+pub spec fn is_within(second: Int, windows: [Window]) -> Bool {
+  any window in windows { window.start <= second < window.end }
+}
+
+// The windows are in order, with at least a second between each and the next.
+pub spec fn are_apart(windows: [Window]) -> Bool {
+  every i in 1..windows.size { windows[i - 1].end < windows[i].start }
+}
+
 // Returns the same seconds in order, with the windows that touch or overlap joined into one.
 pub fn joined(windows: [Window]) -> List<Window> {
+  claim are_apart(result)
+  claim every second: Int { is_within(second, result) == is_within(second, windows) }
+
+  by_start = windows.sorted_by(each => each.start)
   var found = List<Window>()
-  for window in windows.sorted_by(each => each.start) {
+  for done, window in by_start {
+    invariant are_apart(found)
+    invariant if found.last() is some(last) { done > 0 and last.start <= by_start[done - 1].start }
+    invariant every second: Int {
+      is_within(second, found) == is_within(second, by_start[..done])
+    }
+
     if edit found.last() is some(last) and window.start <= last.end {
       last = Window { start: last.start, end: max(last.end, window.end) }
     } else {
