@@ -69,8 +69,28 @@ pub spec fn has_undercut(undercuts: [Undercut], deal: BestDeal, second: Int) -> 
   }
 }
 
+// Each undercut is real, none is missed, and they're in order of their starts.
+pub spec fn are_undercuts_of(undercuts: [Undercut], festival: Festival) -> Bool {
+  (every undercut in undercuts {
+    festival.best_deals.has(undercut.deal)
+      and festival.baskets.has(undercut.basket)
+      and is_true_undercut(undercut, festival.promotions)
+  })
+    and (every deal in festival.best_deals {
+      festival.baskets.find_where(basket => basket.id == deal.basket_id) is some(at)
+        and every second: Int {
+          if can_beat(deal, festival.baskets[at], second, festival.promotions) {
+            has_undercut(undercuts, deal, second)
+          }
+        }
+    })
+    and every i in 1..undercuts.size {
+      undercuts[i - 1].period.window.start <= undercuts[i].period.window.start
+    }
+}
+
 // At no second can any of the basket's lines go below its floor.
-spec fn keeps_its_floors(basket: Basket, promotions: [Promotion]) -> Bool {
+pub spec fn keeps_its_floors(basket: Basket, promotions: [Promotion]) -> Bool {
   every line in 0..basket.lines.size {
     every second: Int { not can_breach(basket, line, second, promotions) }
   }
@@ -182,29 +202,7 @@ pub fn Audit.of(festival: Festival) -> Audit {
     breach_is_found(breaches, timelines[i], line, second, festival.promotions, span)
   }
 
-  samples = timelines[..festival.baskets.size]
-  undercuts = all_undercuts(festival.best_deals, samples)
-  prove every undercut in undercuts {
-    every timeline in samples {
-      if is_cut_from(undercut, timeline) { is_true_undercut(undercut, festival.promotions) }
-    }
-  } by {
-    undercut_is_true(undercut, timeline, festival.promotions, span)
-  }
-
-  prove every deal in festival.best_deals {
-    every at, timeline in samples {
-      every second: Int {
-        if has_undercuts_of(undercuts, deal, timeline)
-            and can_beat(deal, festival.baskets[at], second, festival.promotions) {
-          has_undercut(undercuts, deal, second)
-        }
-      }
-    }
-  } by {
-    undercut_is_found(undercuts, timeline, deal, second, festival.promotions, span)
-  }
-
+  undercuts = find_undercuts(festival, timelines[..festival.baskets.size], proof_only(span))
   Audit { timelines, breaches, undercuts }
 }
 
@@ -236,7 +234,49 @@ fn breaches_in(timeline: Timeline) -> List<Breach> {
   breaches
 }
 
-pub fn all_undercuts(deals: [BestDeal], timelines: [Timeline]) -> List<Undercut> {
+// `samples` has the timeline of each sample basket, over the span.
+pub fn find_undercuts(
+  festival: Festival,
+  samples: [Timeline],
+  span: ProofOnly<Window>,
+) -> List<Undercut> {
+  proved require samples.size == festival.baskets.size and every i, timeline in samples {
+    timeline.basket == festival.baskets[i]
+      and is_right(timeline, festival.promotions, span.start, span.end)
+  }
+
+  proved require every deal in festival.best_deals {
+    span.start <= deal.window.start and deal.window.end <= span.end
+  }
+
+  claim are_undercuts_of(result, festival)
+
+  undercuts = all_undercuts(festival.best_deals, samples)
+  prove every undercut in undercuts {
+    every timeline in samples {
+      if is_cut_from(undercut, timeline) { is_true_undercut(undercut, festival.promotions) }
+    }
+  } by {
+    undercut_is_true(undercut, timeline, festival.promotions, span)
+  }
+
+  prove every deal in festival.best_deals {
+    every at, timeline in samples {
+      every second: Int {
+        if has_undercuts_of(undercuts, deal, timeline)
+            and can_beat(deal, festival.baskets[at], second, festival.promotions) {
+          has_undercut(undercuts, deal, second)
+        }
+      }
+    }
+  } by {
+    undercut_is_found(undercuts, timeline, deal, second, festival.promotions, span)
+  }
+
+  undercuts
+}
+
+fn all_undercuts(deals: [BestDeal], timelines: [Timeline]) -> List<Undercut> {
   claim every undercut in result {
     deals.has(undercut.deal) and any timeline in timelines { is_cut_from(undercut, timeline) }
   }

@@ -38,7 +38,7 @@ pub fn TopUpAudit.of(festival: Festival, most_units: MostUnits) -> TopUpAudit {
 
   TopUpAudit {
     lows: by_margin(festival.products, lows),
-    undercuts: audit.all_undercuts(festival.best_deals, samples),
+    undercuts: audit.find_undercuts(festival, samples, proof_only(span)),
   }
 }
 
