@@ -21,7 +21,7 @@ spec fn has_breaches_of(breaches: [Breach], timeline: Timeline) -> Bool {
   }
 }
 
-proof fn second_has_period(periods: [Period], start: Int, end: Int, second: Int) {
+pub proof fn second_has_period(periods: [Period], start: Int, end: Int, second: Int) {
   require is_unbroken(periods, start, end) and start <= second < end
   claim any period in periods { is_during(second, period.window) }
 

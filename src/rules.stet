@@ -31,6 +31,11 @@ pub spec fn is_built(basket: Basket, products: [Product], most_units: Int) -> Bo
   }
 }
 
+// With top-ups, the samples are tried, and so is every built basket.
+pub spec fn is_tried(basket: Basket, festival: Festival, most_units: Int) -> Bool {
+  festival.baskets.has(basket) or is_built(basket, festival.products, most_units)
+}
+
 pub spec fn list_prices_of(basket: Basket) -> [Int] {
   basket.lines.map(line => line.product.price * line.quantity)
 }

@@ -69,6 +69,14 @@ proof fn replay_picked(combination: [Offer], offers: [Offer], picks: [Int], pric
   }
 }
 
+pub proof fn picks_give_prices(period: Period, basket: Basket, promotions: [Promotion]) {
+  require is_on_offer(period, basket, promotions)
+  claim period.prices == prices_with(basket, promotions, period.picks)
+
+  offers = promotions.map(promotion => offer_of(promotion, basket))
+  replay_picked(period.combination, offers, period.picks, list_prices_of(basket))
+}
+
 // A rival combination as the search sees it: where each of its promotions is in `open`, if it is.
 spec fn places_in(open: [Int], rival: [Int]) -> [Int] {
   claim result.size <= rival.size

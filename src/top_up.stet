@@ -1,11 +1,17 @@
 // Checks a festival by product, in its sample baskets and in every basket that's built.
+part top_up_proofs
+
 import parallel
-import ./audit { Undercut }
-import ./built { MostUnits }
+import ./audit { Undercut, are_undercuts_of, can_breach, is_below_floor, second_has_period }
+import ./built { MostUnits, is_in_batch }
 import ./discounts { Fen }
 import ./festival { Basket, Festival, Line, Product, Promotion }
-import ./timeline { Period, Timeline }
-import ./windows { Window }
+import ./rules {
+  follows_lowest, is_allowed, is_built, is_during, is_lowest, is_right, is_tried, list_prices_of,
+  prices_with,
+}
+import ./timeline { Period, Timeline, picks_give_prices }
+import ./windows { Window, are_apart, is_within }
 
 pub data TopUpAudit {
   lows: List<Low>,            // one for each product, from the smallest margin per unit
@@ -25,19 +31,97 @@ pub fn Low.margin(self) -> Int { @price() - @item().floor() }
 
 pub fn Low.is_breach(self) -> Bool { @margin() < 0 }
 
+spec fn is_for(low: Low, product: Product) -> Bool {
+  low.basket.lines.get(low.line) is some(item) and item.product == product
+}
+
+spec fn price_of(low: Low) -> Int { low.period.prices.get(low.line) else 0 }
+
+spec fn quantity_of(low: Low) -> Int { low.basket.lines.get(low.line)?.quantity else 1 }
+
+// Some tried basket can take the product below its floor at that second.
+spec fn can_go_below(product: Product, second: Int, festival: Festival, most_units: Int) -> Bool {
+  any basket: Basket {
+    is_tried(basket, festival, most_units) and any line, item in basket.lines {
+      item.product == product and can_breach(basket, line, second, festival.promotions)
+    }
+  }
+}
+
+// A shopper can get the low's price in a tried basket, by its combination, for all of its period.
+// Its times are in order and apart, and the product can go below its floor at each of their
+// seconds.
+spec fn is_real(low: Low, product: Product, festival: Festival, most_units: Int) -> Bool {
+  is_for(low, product)
+    and is_tried(low.basket, festival, most_units)
+    and is_lowest(low.period, low.line, low.basket, festival.promotions)
+    and are_apart(low.below_floor)
+    and every second: Int {
+      if is_within(second, low.below_floor) { can_go_below(product, second, festival, most_units) }
+    }
+}
+
+// At no second does this line cost less per unit than the low, or breach outside the low's times.
+// A list price below the floor is refused as it's read.
+spec fn accounts_for(low: Low, basket: Basket, line: Int, promotions: [Promotion]) -> Bool {
+  item = basket.lines.get(line) else return false
+  (every second: Int {
+    every picks: [Int] {
+      if is_allowed(promotions, picks, second) {
+        price_of(low) * item.quantity
+          <= prices_with(basket, promotions, picks)[line] * quantity_of(low)
+      }
+    }
+  })
+    and every second: Int {
+      if item.product.floor <= item.product.price and can_breach(basket, line, second, promotions) {
+        is_within(second, low.below_floor)
+      }
+    }
+}
+
+// The low is real, and accounts for the product in every tried basket.
+spec fn is_low_of(low: Low, product: Product, festival: Festival, most_units: Int) -> Bool {
+  is_real(low, product, festival, most_units) and every basket: Basket {
+    every line, item in basket.lines {
+      if is_tried(basket, festival, most_units) and item.product == product {
+        accounts_for(low, basket, line, festival.promotions)
+      }
+    }
+  }
+}
+
+// Its price per unit is no higher than the other's, and its times include the other's.
+spec fn is_as_low(low: Low, other: Low) -> Bool {
+  price_of(low) * quantity_of(other) <= price_of(other) * quantity_of(low) and every second: Int {
+    if is_within(second, other.below_floor) { is_within(second, low.below_floor) }
+  }
+}
+
 pub fn TopUpAudit.of(festival: Festival, most_units: MostUnits) -> TopUpAudit {
+  // There's a low for each product, with its lowest price and exactly its times below the floor.
+  claim result.lows.size == festival.products.size
+  claim every product in festival.products {
+    any low in result.lows { is_for(low, product) }
+  }
+
+  claim every low in result.lows {
+    any product in festival.products { is_low_of(low, product, festival, most_units) }
+  }
+
+  claim are_undercuts_of(result.undercuts, festival)
+
   span = audit.span_of(festival)
   samples = festival.baskets.map(basket => Timeline.of(basket, festival.promotions, span))
 
   // Among baskets with as many units, this order is their rank, and a tie goes to the first.
-  var lows = Map<Product, Low>()
-  for timeline in samples { add_lows(edit lows, lows_in(timeline)) }
-  for batch in built.batches(festival.products, most_units) {
-    try_baskets(edit lows, batch.baskets(festival.products), festival.promotions, span)
-  }
+  var tally = Tally { festival, most_units, span, lows: Map() }
+  tally.add_samples(samples)
+  tally.try_built_baskets()
+  prove every product, low in tally.lows { is_low_of(low, product, festival, most_units) }
 
   TopUpAudit {
-    lows: by_margin(festival.products, lows),
+    lows: by_margin(festival.products, tally.lows),
     undercuts: audit.find_undercuts(festival, samples, proof_only(span)),
   }
 }
@@ -46,19 +130,129 @@ pub fn TopUpAudit.is_clear(self) -> Bool {
   not @lows.any(low => low.is_breach()) and @undercuts.is_empty()
 }
 
-fn try_baskets(
-  edit lows: Map<Product, Low>,
-  baskets: [Basket],
-  promotions: [Promotion],
-  span: Window,
-) {
-  // Each timeline is dropped as soon as its lows are known.
-  found = parallel.map(baskets, basket => lows_in(Timeline.of(basket, promotions, span)))
-  for later_lows in found { add_lows(edit lows, later_lows) }
+// Each product's low among the baskets that have been counted so far.
+type Tally { festival: read Festival, most_units: MostUnits, span: Window, lows: Map<Product, Low> }
+  claim holds_promotions(@span, @festival.promotions)
+  claim every product, low in @lows { is_real(low, product, @festival, @most_units) }
+
+fn Tally.add_samples(edit self, samples: [Timeline]) {
+  proved require samples.size == @festival.baskets.size and every i, timeline in samples {
+    timeline.basket == @festival.baskets[i]
+      and is_right(timeline, @festival.promotions, @span.start, @span.end)
+  }
+
+  claim every basket in @festival.baskets { has_counted(self, basket) }
+
+  for done, timeline in samples {
+    invariant every i in 0..done { has_counted(self, @festival.baskets[i]) }
+
+    later_lows = lows_in(timeline)
+    proof taken_lows_are_right(later_lows, timeline, @festival.promotions, @span)
+    @add(later_lows)
+  }
+}
+
+fn Tally.try_built_baskets(edit self) {
+  claim every basket: Basket {
+    if has_counted(old self, basket) or is_built(basket, @festival.products, @most_units) {
+      has_counted(self, basket)
+    }
+  }
+
+  batches = built.batches(@festival.products, @most_units)
+  for done, batch in batches {
+    invariant every basket: Basket {
+      if has_counted(old self, basket)
+          or any i in 0..done { is_in_batch(basket, batches[i], @festival.products) } {
+        has_counted(self, basket)
+      }
+    }
+
+    @try_baskets(batch.baskets(@festival.products))
+  }
+}
+
+fn Tally.try_baskets(edit self, baskets: [Basket]) {
+  proved require every basket in baskets { is_tried(basket, @festival, @most_units) }
+  claim every basket: Basket {
+    if has_counted(old self, basket) or any made in baskets { made.lines == basket.lines } {
+      has_counted(self, basket)
+    }
+  }
+
+  found = parallel.map(baskets, basket => lows_for(basket, @festival.promotions, @span))
+  prove every i, basket in baskets { are_lows_in(found[i], basket, @festival.promotions) }
+  for done, later_lows in found {
+    invariant every i in 0..done { has_counted(self, baskets[i]) }
+    invariant every basket: Basket {
+      if has_counted(old self, basket) { has_counted(self, basket) }
+    }
+
+    prove are_lows_in(later_lows, baskets[done], @festival.promotions)
+    @add(later_lows)
+  }
+
+  prove every made in baskets {
+    every basket: Basket {
+      if made.lines == basket.lines { has_counted(self, basket) }
+    }
+  } by {
+    name_is_ignored(self, made, basket)
+  }
+}
+
+fn Tally.add(edit self, later_lows: [Low]) {
+  proved require every later in later_lows {
+    is_own_low(later, @festival.promotions) and is_tried(later.basket, @festival, @most_units)
+  }
+
+  claim every basket: Basket {
+    if has_counted(old self, basket) or are_lows_in(later_lows, basket, @festival.promotions) {
+      has_counted(self, basket)
+    }
+  }
+
+  for done, later in later_lows {
+    invariant every product, low in @lows { is_real(low, product, @festival, @most_units) }
+    invariant every basket: Basket {
+      every line in 0..basket.lines.size {
+        if has_counted_line(old @lows, basket, line, @festival.promotions) {
+          has_counted_line(@lows, basket, line, @festival.promotions)
+        }
+      }
+    }
+
+    invariant every i in 0..done {
+      has_counted_line(@lows, later_lows[i].basket, later_lows[i].line, @festival.promotions)
+    }
+
+    product = later.item().product
+    prove is_real(later, product, @festival, @most_units)
+    spec before = @lows
+    @lows[product] = if @lows.get(product) is some(earlier) {
+      merged(earlier, later)
+    } else {
+      later
+    }
+
+    proof merging_keeps_counts(before, @lows, later, product, @festival.promotions)
+  }
+}
+
+// This drops the basket's timeline as soon as its lows are known.
+fn lows_for(basket: Basket, promotions: [Promotion], span: Window) -> List<Low> {
+  claim if holds_promotions(span, promotions) { are_lows_in(result, basket, promotions) }
+
+  timeline = Timeline.of(basket, promotions, span)
+  lows = lows_in(timeline)
+  proof taken_lows_are_right(lows, timeline, promotions, span)
+  lows
 }
 
 // A low for each line of the basket.
 fn lows_in(timeline: Timeline) -> List<Low> {
+  claim are_taken_from(result, timeline)
+
   List.filled_by(
     timeline.by_line.size,
     line => low_of(timeline.basket, line, timeline.by_line[line]),
@@ -66,6 +260,8 @@ fn lows_in(timeline: Timeline) -> List<Low> {
 }
 
 fn low_of(basket: Basket, line: Size, periods: [Period]) -> Low {
+  claim result.basket == basket and result.line == line and is_taken_from(result, periods)
+
   lowest = periods.min_by(period => period.prices[line]) else panic("a span is never empty")
   floor = basket.lines[line].floor()
   below =
@@ -73,15 +269,11 @@ fn low_of(basket: Basket, line: Size, periods: [Period]) -> Low {
   Low { basket, line, period: lowest, below_floor: windows.joined(below) }
 }
 
-fn add_lows(edit lows: Map<Product, Low>, later_lows: [Low]) {
-  for later in later_lows {
-    product = later.item().product
-    lows[product] = if lows.get(product) is some(earlier) { merged(earlier, later) } else { later }
-  }
-}
-
 // A tie in price goes to the basket with fewer units, or else to the earlier one.
 fn merged(earlier: Low, later: Low) -> Low {
+  claim is_as_low(result, earlier) and is_as_low(result, later)
+  claim is_merged(result, earlier, later)
+
   is_lower = (scaled(later.price(), earlier), units_in(later.basket))
     < (scaled(earlier.price(), later), units_in(earlier.basket))
   lower = if is_lower { later } else { earlier }
@@ -89,6 +281,12 @@ fn merged(earlier: Low, later: Low) -> Low {
 }
 
 fn by_margin(products: [Product], lows: Map<Product, Low>) -> List<Low> {
+  claim result.size == products.size
+  claim every product in products { lows.get(product) is some(low) and result.has(low) }
+  claim every low in result {
+    any product in products { lows.get(product) == low }
+  }
+
   var sorted: List<Low> =
     products.map(product => lows.get(product) else panic("every product is tried alone"))
   sorted.sort_with((a, b) => scaled(a.margin(), b) < scaled(b.margin(), a))

@@ -1,0 +1,236 @@
+// Shows that keeping one low for each product loses nothing that any tried basket could show.
+part of top_up
+
+spec fn holds_promotions(span: Window, promotions: [Promotion]) -> Bool {
+  every promotion in promotions {
+    span.start <= promotion.window.start and promotion.window.end <= span.end
+  }
+}
+
+// The low has the cheapest of its line's periods, and the times of those that are below the floor.
+spec fn is_taken_from(low: Low, periods: [Period]) -> Bool {
+  periods.has(low.period)
+    and (every period in periods {
+      period.prices.get(low.line) is some(price) and price_of(low) <= price
+    })
+    and are_apart(low.below_floor)
+    and every second: Int {
+      is_within(second, low.below_floor) == any period in periods {
+        is_during(second, period.window) and is_below_floor(period.prices, low.line, low.basket)
+      }
+    }
+}
+
+spec fn are_taken_from(lows: [Low], timeline: Timeline) -> Bool {
+  lows.size == timeline.by_line.size and every line, low in lows {
+    low.basket == timeline.basket
+      and low.line == line
+      and is_taken_from(low, timeline.by_line[line])
+  }
+}
+
+// The low is right if its own basket is the only one.
+spec fn is_own_low(low: Low, promotions: [Promotion]) -> Bool {
+  is_lowest(low.period, low.line, low.basket, promotions)
+    and accounts_for(low, low.basket, low.line, promotions)
+    and are_apart(low.below_floor)
+    and every second: Int {
+      if is_within(second, low.below_floor) { can_breach(low.basket, low.line, second, promotions) }
+    }
+}
+
+spec fn are_lows_in(lows: [Low], basket: Basket, promotions: [Promotion]) -> Bool {
+  lows.size == basket.lines.size and every line, low in lows {
+    low.basket == basket and low.line == line and is_own_low(low, promotions)
+  }
+}
+
+proof fn taken_lows_are_right(
+  lows: [Low],
+  timeline: Timeline,
+  promotions: [Promotion],
+  span: Window,
+) {
+  require is_right(timeline, promotions, span.start, span.end) and are_taken_from(lows, timeline)
+  claim if holds_promotions(span, promotions) { are_lows_in(lows, timeline.basket, promotions) }
+
+  if not holds_promotions(span, promotions) { return }
+  prove every line, low in lows { is_own_low(low, promotions) } by {
+    taken_low_is_right(low, timeline.by_line[line], promotions, span)
+  }
+}
+
+proof fn taken_low_is_right(low: Low, periods: [Period], promotions: [Promotion], span: Window) {
+  require low.line < low.basket.lines.size and is_taken_from(low, periods)
+  require follows_lowest(periods, low.line, span.start, span.end, low.basket, promotions)
+  require holds_promotions(span, promotions)
+  claim is_own_low(low, promotions)
+
+  Low { basket, line, .. } = low
+  prove every second: Int {
+    every picks: [Int] {
+      if is_allowed(promotions, picks, second) {
+        price_of(low) <= prices_with(basket, promotions, picks)[line]
+          and if basket.lines[line].product.floor <= basket.lines[line].product.price
+              and is_below_floor(prices_with(basket, promotions, picks), line, basket) {
+                is_within(second, low.below_floor)
+              }
+      }
+    }
+  } by {
+    rival_is_no_lower(low, periods, picks, second, promotions, span)
+  }
+
+  prove every period in periods {
+    period.prices == prices_with(basket, promotions, period.picks)
+  } by {
+    picks_give_prices(period, basket, promotions)
+  }
+
+  prove accounts_for(low, basket, line, promotions)
+}
+
+proof fn rival_is_no_lower(
+  low: Low,
+  periods: [Period],
+  picks: [Int],
+  second: Int,
+  promotions: [Promotion],
+  span: Window,
+) {
+  require low.line < low.basket.lines.size and is_taken_from(low, periods)
+  require follows_lowest(periods, low.line, span.start, span.end, low.basket, promotions)
+  require holds_promotions(span, promotions) and is_allowed(promotions, picks, second)
+
+  spec prices = prices_with(low.basket, promotions, picks)
+  spec product = low.basket.lines[low.line].product
+  claim price_of(low) <= prices[low.line]
+  claim if product.floor <= product.price and is_below_floor(prices, low.line, low.basket) {
+    is_within(second, low.below_floor)
+  }
+
+  // Outside the span there's only the list price, which can be had within it too.
+  inside = if is_during(second, span) { second } else { span.start }
+  prove is_during(second, span) or prices == list_prices_of(low.basket)
+  prove is_allowed(promotions, picks, inside)
+  second_has_period(periods, span.start, span.end, inside)
+  period = periods.first_where(each => is_during(inside, each.window)) else return
+  prove is_lowest(period, low.line, low.basket, promotions)
+  prove period.prices[low.line] <= prices[low.line]
+}
+
+spec fn has_counted_line(
+  lows: Map<Product, Low>,
+  basket: Basket,
+  line: Int,
+  promotions: [Promotion],
+) -> Bool {
+  basket.lines.get(line) is some(item)
+    and lows.get(item.product) is some(low)
+    and accounts_for(low, basket, line, promotions)
+}
+
+spec fn has_counted(tally: Tally, basket: Basket) -> Bool {
+  every line in 0..basket.lines.size {
+    has_counted_line(tally.lows, basket, line, tally.festival.promotions)
+  }
+}
+
+spec fn has_same_price(a: Low, b: Low) -> Bool {
+  a.basket == b.basket and a.line == b.line and a.period == b.period
+}
+
+spec fn is_merged(low: Low, earlier: Low, later: Low) -> Bool {
+  (has_same_price(low, earlier) or has_same_price(low, later))
+    and are_apart(low.below_floor)
+    and every second: Int {
+      if is_within(second, low.below_floor) {
+        is_within(second, earlier.below_floor) or is_within(second, later.below_floor)
+      }
+    }
+}
+
+// If a ÷ m ≤ b ÷ n and b ÷ n ≤ c ÷ k, then a ÷ m ≤ c ÷ k.
+proof fn ratios_chain(a: Int, m: Int, b: Int, n: Int, c: Int, k: Int) {
+  require m >= 1, n >= 1, k >= 1, a * n <= b * m, b * k <= c * n
+  claim a * k <= c * m
+
+  prove a * n * k <= b * m * k
+  prove b * k * m <= c * n * m
+}
+
+proof fn lower_accounts_too(
+  low: Low,
+  other: Low,
+  basket: Basket,
+  line: Int,
+  promotions: [Promotion],
+) {
+  require is_as_low(low, other) and accounts_for(other, basket, line, promotions)
+  claim accounts_for(low, basket, line, promotions)
+
+  item = basket.lines[line]
+  prove every second: Int {
+    every picks: [Int] {
+      if is_allowed(promotions, picks, second) {
+        price_of(low) * item.quantity
+          <= prices_with(basket, promotions, picks)[line] * quantity_of(low)
+      }
+    }
+  } by {
+    spec price = prices_with(basket, promotions, picks)[line]
+    ratios_chain(
+      price_of(low),
+      quantity_of(low),
+      price_of(other),
+      quantity_of(other),
+      price,
+      item.quantity,
+    )
+  }
+}
+
+proof fn merging_keeps_counts(
+  before: Map<Product, Low>,
+  after: Map<Product, Low>,
+  later: Low,
+  product: Product,
+  promotions: [Promotion],
+) {
+  require is_for(later, product) and accounts_for(later, later.basket, later.line, promotions)
+  require after.get(product) is some(low)
+    and is_as_low(low, later)
+    and if before.get(product) is some(earlier) { is_as_low(low, earlier) }
+  require every other: Product { other == product or after.get(other) == before.get(other) }
+  claim has_counted_line(after, later.basket, later.line, promotions)
+  claim every basket: Basket {
+    every line in 0..basket.lines.size {
+      if has_counted_line(before, basket, line, promotions) {
+        has_counted_line(after, basket, line, promotions)
+      }
+    }
+  }
+
+  low = after.get(product) else return
+  lower_accounts_too(low, later, later.basket, later.line, promotions)
+  earlier = before.get(product) else return
+  prove every basket: Basket {
+    every line in 0..basket.lines.size {
+      if accounts_for(earlier, basket, line, promotions) {
+        accounts_for(low, basket, line, promotions)
+      }
+    }
+  } by {
+    lower_accounts_too(low, earlier, basket, line, promotions)
+  }
+}
+
+proof fn name_is_ignored(tally: Tally, made: Basket, basket: Basket) {
+  require made.lines == basket.lines and has_counted(tally, made)
+  claim has_counted(tally, basket)
+
+  promotions = tally.festival.promotions
+  prove every picks: [Int] {
+    prices_with(basket, promotions, picks) == prices_with(made, promotions, picks)
+  }
+}
