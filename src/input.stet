@@ -4,7 +4,7 @@ import json { Json }
 import ./built { MostUnits }
 import ./discounts { Discount, Fen }
 import ./festival { Basket, BestDeal, Festival, Kind, Line, Product, Promotion, Quantity }
-import ./rules { is_checked }
+import ./rules { is_checked, lists_its_products }
 import ./times
 import ./windows { Window }
 
@@ -58,7 +58,7 @@ fn is_printable_name(name: Str) -> Bool {
 // A file may name a product or a basket from any other file, whether that comes before it or after.
 // With `top_up`, baskets will be built, so the files needn't have any.
 pub fn read(sources: [Source], top_up: MostUnits? = none) -> Festival {
-  claim if succeeds { is_checked(result) }
+  claim if succeeds { is_checked(result) and lists_its_products(result) }
 
   files = sources.map(source => (source.name, decode(source)))
   var festival = Festival { products: [], baskets: [], promotions: [] }
@@ -112,6 +112,7 @@ fn at_entry(file_name: Str, noun: Str, id: Str, add: fn() fails InputError) {
 
 fn add_product(edit festival: Festival, entry: ProductJson) {
   claim if is_checked(old festival) { is_checked(festival) }
+  claim if lists_its_products(old festival) { lists_its_products(festival) }
 
   if festival.products.any(other => other.id == entry.id) { fail problem("is listed twice") }
   if entry.floor > entry.price { fail problem("its floor is above its price") }
@@ -124,6 +125,7 @@ fn add_product(edit festival: Festival, entry: ProductJson) {
 
 fn add_basket(edit festival: Festival, entry: BasketJson) {
   claim if is_checked(old festival) { is_checked(festival) }
+  claim if lists_its_products(old festival) { lists_its_products(festival) }
 
   if festival.baskets.any(other => other.id == entry.id) { fail problem("is listed twice") }
   if entry.items.is_empty() { fail problem("has no items") }

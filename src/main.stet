@@ -8,7 +8,7 @@ import ./audit { Audit, is_safe }
 import ./built { MostUnits }
 import ./input { InputError, Source }
 import ./report
-import ./top_up { TopUpAudit }
+import ./top_up { TopUpAudit, has_finding, is_safe_to_top_up }
 import ./warnings
 
 // Finds the moments when overlapping promotions push a cosmetic's price below its floor.
@@ -38,12 +38,19 @@ fn main() -> u8 {
   // It exits with 0 only if it checked every product that it read, and no shopper could breach a
   // floor or beat a best deal.
   claim if result == 0 {
-    every input.read(_, _) returned given { is_safe(given, given.all_baskets()) }
+    every input.read(_, limit) returned given {
+      if limit is some(units) {
+        is_safe_to_top_up(given, units)
+      } else {
+        is_safe(given, given.all_baskets())
+      }
+    }
   }
 
   // It exits with 1 only for a finding.
   claim if result == 1 {
-    last Audit.of(_) returned found and found.breaches.size + found.undercuts.size > 0
+    (last Audit.of(_) returned found and found.breaches.size + found.undercuts.size > 0)
+      or (last TopUpAudit.of(_, _) returned by_product and has_finding(by_product))
   }
 
   // Either code means that the report was written, unless it was only asked for its usage.
@@ -51,19 +58,29 @@ fn main() -> u8 {
     after input.read(_, _) returned _ { io.write_stdout returned _ }
   }
 
-  // It leaves out none of the files that it's given.
-  claim before input.read(sources, _) {
-    last cli.read<Options> returned given and sources.size == given.files.size
+  // It leaves out none of the files that it's given, and keeps the limit on top-ups.
+  claim before input.read(sources, limit) {
+    last cli.read<Options> returned given
+      and sources.size == given.files.size
+      and limit == given.top_up
   }
 
   // It only warns once the input is accepted, and before any combination is tried.
-  claim before io.print_error(_) { input.read(_, _) returned _ and Audit.of never called }
+  claim before io.print_error(_) {
+    input.read(_, _) returned _ and Audit.of never called and TopUpAudit.of never called
+  }
 
   // What it writes is the report of the audit of what it read.
-  claim before Audit.of(given) { last input.read(_, _) returned given }
+  claim before Audit.of(given) { last input.read(_, limit) returned given and limit is none }
+  claim before TopUpAudit.of(given, units) {
+    last input.read(_, limit) returned given and limit == units
+  }
+
   claim before report.text(found) { last Audit.of(_) returned found }
+  claim before report.top_up_text(found) { last TopUpAudit.of(_, _) returned found }
   claim before io.write_stdout(bytes) {
-    last report.text(_) returned written and bytes == written.bytes
+    (last report.text(_) returned written and bytes == written.bytes)
+      or (last report.top_up_text(_) returned by_product and bytes == by_product.bytes)
   }
 
   options = cli.read<Options>("overlaps", reject_repeats: true) catch e { return cli.report(e) }

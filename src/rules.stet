@@ -16,6 +16,13 @@ pub spec fn is_checked(festival: Festival) -> Bool {
     }
 }
 
+// The samples have no product that the festival doesn't list.
+pub spec fn lists_its_products(festival: Festival) -> Bool {
+  every basket in festival.baskets {
+    every line in basket.lines { festival.products.has(line.product) }
+  }
+}
+
 pub spec fn is_in_any(product: Product, baskets: [Basket]) -> Bool {
   any basket in baskets {
     any line in basket.lines { line.product == product }

@@ -2,13 +2,16 @@
 part top_up_proofs
 
 import parallel
-import ./audit { Undercut, are_undercuts_of, can_breach, is_below_floor, second_has_period }
+import ./audit {
+  Undercut, are_undercuts_of, can_breach, is_below_floor, can_beat, keeps_its_floors,
+  second_has_period,
+}
 import ./built { MostUnits, is_in_batch }
 import ./discounts { Fen }
 import ./festival { Basket, Festival, Line, Product, Promotion }
 import ./rules {
-  follows_lowest, is_allowed, is_built, is_during, is_lowest, is_right, is_tried, list_prices_of,
-  prices_with,
+  follows_lowest, is_allowed, is_built, is_checked, is_during, lists_its_products, is_lowest,
+  is_right, is_tried, list_prices_of, prices_with,
 }
 import ./timeline { Period, Timeline, picks_give_prices }
 import ./windows { Window, are_apart, is_within }
@@ -29,7 +32,11 @@ pub fn Low.price(self) -> Fen { @period.prices[@line] }
 
 pub fn Low.margin(self) -> Int { @price() - @item().floor() }
 
-pub fn Low.is_breach(self) -> Bool { @margin() < 0 }
+pub fn Low.is_breach(self) -> Bool {
+  claim result == shows_breach(self)
+
+  @margin() < 0
+}
 
 spec fn is_for(low: Low, product: Product) -> Bool {
   low.basket.lines.get(low.line) is some(item) and item.product == product
@@ -98,7 +105,33 @@ spec fn is_as_low(low: Low, other: Low) -> Bool {
   }
 }
 
+// At no second can any tried basket breach a floor, or a sample beat one of its best deals. Every
+// product is tried, since one unit alone is a built basket.
+pub spec fn is_safe_to_top_up(festival: Festival, most_units: Int) -> Bool {
+  (every basket: Basket {
+    if is_tried(basket, festival, most_units) { keeps_its_floors(basket, festival.promotions) }
+  })
+    and every basket in festival.baskets {
+      every deal in festival.best_deals {
+        every second: Int {
+          deal.basket_id != basket.id or not can_beat(deal, basket, second, festival.promotions)
+        }
+      }
+    }
+}
+
+spec fn shows_breach(low: Low) -> Bool { is_below_floor(low.period.prices, low.line, low.basket) }
+
+pub spec fn has_finding(found: TopUpAudit) -> Bool {
+  found.undercuts.size > 0 or any low in found.lows { shows_breach(low) }
+}
+
 pub fn TopUpAudit.of(festival: Festival, most_units: MostUnits) -> TopUpAudit {
+  // It never gives a false all-clear.
+  claim if is_checked(festival) and lists_its_products(festival) and not has_finding(result) {
+    is_safe_to_top_up(festival, most_units)
+  }
+
   // There's a low for each product, with its lowest price and exactly its times below the floor.
   claim result.lows.size == festival.products.size
   claim every product in festival.products {
@@ -108,6 +141,9 @@ pub fn TopUpAudit.of(festival: Festival, most_units: MostUnits) -> TopUpAudit {
   claim every low in result.lows {
     any product in festival.products { is_low_of(low, product, festival, most_units) }
   }
+
+  // A product that has any times counts as a breach, and so gets the entry that lists them.
+  claim every low in result.lows { low.below_floor.is_empty() or shows_breach(low) }
 
   claim are_undercuts_of(result.undercuts, festival)
 
@@ -120,13 +156,45 @@ pub fn TopUpAudit.of(festival: Festival, most_units: MostUnits) -> TopUpAudit {
   tally.try_built_baskets()
   prove every product, low in tally.lows { is_low_of(low, product, festival, most_units) }
 
-  TopUpAudit {
-    lows: by_margin(festival.products, tally.lows),
-    undercuts: audit.find_undercuts(festival, samples, proof_only(span)),
+  lows = by_margin(festival.products, tally.lows)
+  proof breaches_are_shown(lows, festival, most_units)
+  undercuts = audit.find_undercuts(festival, samples, proof_only(span))
+  TopUpAudit { lows, undercuts }
+}
+
+// Raising the limit never raises a product's lowest price per unit, or drops a second from its
+// times.
+pub proof fn more_units_lose_nothing(festival: Festival, fewer: MostUnits, more: MostUnits) {
+  require fewer <= more and is_checked(festival)
+  claim if TopUpAudit.of(festival, fewer) returns narrow {
+    if TopUpAudit.of(festival, more) returns wide {
+      every before in narrow.lows {
+        every after in wide.lows {
+          every product in festival.products {
+            if is_for(before, product) and is_for(after, product) { is_as_low(after, before) }
+          }
+        }
+      }
+    }
+  }
+
+  prove every before: Low {
+    every after: Low {
+      every product in festival.products {
+        if is_low_of(before, product, festival, fewer)
+            and is_low_of(after, product, festival, more) {
+          is_as_low(after, before)
+        }
+      }
+    }
+  } by {
+    more_baskets_go_as_low(before, after, product, festival, fewer, more)
   }
 }
 
 pub fn TopUpAudit.is_clear(self) -> Bool {
+  claim result == not has_finding(self)
+
   not @lows.any(low => low.is_breach()) and @undercuts.is_empty()
 }
 

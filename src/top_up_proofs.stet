@@ -234,3 +234,103 @@ proof fn name_is_ignored(tally: Tally, made: Basket, basket: Basket) {
     prices_with(basket, promotions, picks) == prices_with(made, promotions, picks)
   }
 }
+
+proof fn breach_is_shown(
+  low: Low,
+  basket: Basket,
+  line: Int,
+  second: Int,
+  promotions: [Promotion],
+) {
+  require basket.lines.get(line) is some(item) and is_for(low, item.product)
+  require accounts_for(low, basket, line, promotions)
+    and can_breach(basket, line, second, promotions)
+  claim price_of(low) < basket.lines[line].product.floor * quantity_of(low)
+
+  item = basket.lines[line]
+  prove every picks: [Int] {
+    if is_allowed(promotions, picks, second)
+        and is_below_floor(prices_with(basket, promotions, picks), line, basket) {
+      price_of(low) < item.product.floor * quantity_of(low)
+    }
+  } by {
+    spec price = prices_with(basket, promotions, picks)[line]
+    prove price_of(low) * item.quantity <= price * quantity_of(low)
+    prove price * quantity_of(low) < item.product.floor * item.quantity * quantity_of(low)
+  }
+}
+
+proof fn low_shows_breach(low: Low, product: Product, festival: Festival, most_units: Int) {
+  require is_low_of(low, product, festival, most_units)
+  claim every second: Int {
+    if can_go_below(product, second, festival, most_units) { shows_breach(low) }
+  }
+
+  claim low.below_floor.size == 0 or shows_breach(low)
+
+  prove every second: Int {
+    every basket: Basket {
+      every line, item in basket.lines {
+        if is_tried(basket, festival, most_units)
+            and item.product == product
+            and can_breach(basket, line, second, festival.promotions) {
+          shows_breach(low)
+        }
+      }
+    }
+  } by {
+    breach_is_shown(low, basket, line, second, festival.promotions)
+  }
+
+  if low.below_floor.first() is some(window) { prove is_within(window.start, low.below_floor) }
+}
+
+proof fn breaches_are_shown(lows: [Low], festival: Festival, most_units: Int) {
+  require every product in festival.products {
+    any low in lows { is_low_of(low, product, festival, most_units) }
+  }
+
+  require every low in lows {
+    any product in festival.products { is_low_of(low, product, festival, most_units) }
+  }
+
+  claim every low in lows { low.below_floor.size == 0 or shows_breach(low) }
+  claim if lists_its_products(festival) and every low in lows { not shows_breach(low) } {
+    every basket: Basket {
+      if is_tried(basket, festival, most_units) { keeps_its_floors(basket, festival.promotions) }
+    }
+  }
+
+  prove every low in lows {
+    every product in festival.products {
+      if is_low_of(low, product, festival, most_units) {
+        shows_breach(low)
+          or (low.below_floor.size == 0
+            and every second: Int { not can_go_below(product, second, festival, most_units) })
+      }
+    }
+  } by {
+    low_shows_breach(low, product, festival, most_units)
+  }
+}
+
+proof fn more_baskets_go_as_low(
+  before: Low,
+  after: Low,
+  product: Product,
+  festival: Festival,
+  fewer: Int,
+  more: Int,
+) {
+  require fewer <= more and product.floor <= product.price
+  require is_low_of(before, product, festival, fewer) and is_low_of(after, product, festival, more)
+  claim is_as_low(after, before)
+
+  prove every basket: Basket {
+    if is_tried(basket, festival, fewer) { is_tried(basket, festival, more) }
+  }
+
+  picks_give_prices(before.period, before.basket, festival.promotions)
+  prove accounts_for(after, before.basket, before.line, festival.promotions)
+  prove is_allowed(festival.promotions, before.period.picks, before.period.window.start)
+}
