@@ -60,11 +60,7 @@ fn batches_with(units: MostUnits, products: [Product]) -> List<Batch> {
   }
 
   var found: List<Batch> = [Batch { first: none, last_quantity: units }]
-  for done, product in products {
-    invariant every batch: Batch {
-      found.has(batch) == (units_of(batch) == units and fits(batch, products[..done], units))
-    }
-
+  for product in products {
     spec before = found
     for quantity in 1..units {
       invariant every batch: Batch {

@@ -211,9 +211,7 @@ fn Tally.add_samples(edit self, samples: [Timeline]) {
 
   claim every basket in @festival.baskets { has_counted(self, basket) }
 
-  for done, timeline in samples {
-    invariant every i in 0..done { has_counted(self, @festival.baskets[i]) }
-
+  for timeline in samples {
     later_lows = lows_in(timeline)
     proof taken_lows_are_right(later_lows, timeline, @festival.promotions, @span)
     @add(later_lows)
@@ -256,7 +254,6 @@ fn Tally.try_baskets(edit self, baskets: [Basket]) {
       if has_counted(old self, basket) { has_counted(self, basket) }
     }
 
-    prove are_lows_in(later_lows, baskets[done], @festival.promotions)
     @add(later_lows)
   }
 

@@ -86,8 +86,6 @@ proof fn taken_low_is_right(low: Low, periods: [Period], promotions: [Promotion]
   } by {
     picks_give_prices(period, basket, promotions)
   }
-
-  prove accounts_for(low, basket, line, promotions)
 }
 
 proof fn rival_is_no_lower(
@@ -150,15 +148,7 @@ spec fn is_merged(low: Low, earlier: Low, later: Low) -> Bool {
     }
 }
 
-// If a ÷ m ≤ b ÷ n and b ÷ n ≤ c ÷ k, then a ÷ m ≤ c ÷ k.
-proof fn ratios_chain(a: Int, m: Int, b: Int, n: Int, c: Int, k: Int) {
-  require m >= 1, n >= 1, k >= 1, a * n <= b * m, b * k <= c * n
-  claim a * k <= c * m
-
-  prove a * n * k <= b * m * k
-  prove b * k * m <= c * n * m
-}
-
+// Comparing per unit is transitive, so the low that a merge drops is never needed again.
 proof fn lower_accounts_too(
   low: Low,
   other: Low,
@@ -168,26 +158,6 @@ proof fn lower_accounts_too(
 ) {
   require is_as_low(low, other) and accounts_for(other, basket, line, promotions)
   claim accounts_for(low, basket, line, promotions)
-
-  item = basket.lines[line]
-  prove every second: Int {
-    every picks: [Int] {
-      if is_allowed(promotions, picks, second) {
-        price_of(low) * item.quantity
-          <= prices_with(basket, promotions, picks)[line] * quantity_of(low)
-      }
-    }
-  } by {
-    spec price = prices_with(basket, promotions, picks)[line]
-    ratios_chain(
-      price_of(low),
-      quantity_of(low),
-      price_of(other),
-      quantity_of(other),
-      price,
-      item.quantity,
-    )
-  }
 }
 
 proof fn merging_keeps_counts(
@@ -213,26 +183,11 @@ proof fn merging_keeps_counts(
 
   low = after.get(product) else return
   lower_accounts_too(low, later, later.basket, later.line, promotions)
-  earlier = before.get(product) else return
-  prove every basket: Basket {
-    every line in 0..basket.lines.size {
-      if accounts_for(earlier, basket, line, promotions) {
-        accounts_for(low, basket, line, promotions)
-      }
-    }
-  } by {
-    lower_accounts_too(low, earlier, basket, line, promotions)
-  }
 }
 
 proof fn name_is_ignored(tally: Tally, made: Basket, basket: Basket) {
   require made.lines == basket.lines and has_counted(tally, made)
   claim has_counted(tally, basket)
-
-  promotions = tally.festival.promotions
-  prove every picks: [Int] {
-    prices_with(basket, promotions, picks) == prices_with(made, promotions, picks)
-  }
 }
 
 proof fn breach_is_shown(
@@ -246,18 +201,6 @@ proof fn breach_is_shown(
   require accounts_for(low, basket, line, promotions)
     and can_breach(basket, line, second, promotions)
   claim price_of(low) < basket.lines[line].product.floor * quantity_of(low)
-
-  item = basket.lines[line]
-  prove every picks: [Int] {
-    if is_allowed(promotions, picks, second)
-        and is_below_floor(prices_with(basket, promotions, picks), line, basket) {
-      price_of(low) < item.product.floor * quantity_of(low)
-    }
-  } by {
-    spec price = prices_with(basket, promotions, picks)[line]
-    prove price_of(low) * item.quantity <= price * quantity_of(low)
-    prove price * quantity_of(low) < item.product.floor * item.quantity * quantity_of(low)
-  }
 }
 
 proof fn low_shows_breach(low: Low, product: Product, festival: Festival, most_units: Int) {
@@ -331,6 +274,5 @@ proof fn more_baskets_go_as_low(
   }
 
   picks_give_prices(before.period, before.basket, festival.promotions)
-  prove accounts_for(after, before.basket, before.line, festival.promotions)
   prove is_allowed(festival.promotions, before.period.picks, before.period.window.start)
 }

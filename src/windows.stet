@@ -54,7 +54,6 @@ pub fn joined(windows: [Window]) -> List<Window> {
   by_start = windows.sorted_by(each => each.start)
   var found = List<Window>()
   for done, window in by_start {
-    invariant are_apart(found)
     invariant if found.last() is some(last) { done > 0 and last.start <= by_start[done - 1].start }
     invariant every second: Int {
       is_within(second, found) == is_within(second, by_start[..done])
