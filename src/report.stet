@@ -15,7 +15,7 @@ pub fn text(audit: Audit) -> Text {
   proved require every breach in audit.breaches { is_reproducible(breach.period, breach.basket) }
   proved require every each in audit.undercuts { is_reproducible(each.period, each.basket) }
 
-  sections = [
+  sections: List<Text> = [
     section("PRICE TIMELINES", audit.timelines.map(timeline_text)),
     section("BREACHES OF THE FLOOR", audit.breaches.map(breach_text)),
   ]
@@ -27,7 +27,7 @@ pub fn top_up_text(audit: TopUpAudit) -> Text {
   proved require every each in audit.undercuts { is_reproducible(each.period, each.basket) }
 
   breached = audit.lows.filter(low => low.is_breach())
-  sections = [
+  sections: List<Text> = [
     section("LOWEST PRICE OF EACH PRODUCT", [lows_text(audit.lows)]),
     section("WORST BREACH OF EACH PRODUCT", breached.map(worst_breach_text)),
   ]
@@ -36,16 +36,16 @@ pub fn top_up_text(audit: TopUpAudit) -> Text {
 }
 
 // Puts the sections among the parts that every report has. `breaches` counts them in the last line.
-fn whole_report(sections: [Text], breaches: Str, undercuts: [Undercut]) -> Text {
+fn whole_report(take sections: List<Text>, breaches: Str, undercuts: [Undercut]) -> Text {
   proved require every each in undercuts { is_reproducible(each.period, each.basket) }
 
   periods = undercuts.size.with_noun("period", "periods")
-  parts = [
+  var parts: List<Text> = [
     "Times are Beijing time (+08:00). A period stops as its \"until\" second begins.\n",
-    sections.join("\n"),
-    section("BEST DEALS THAT ARE BEATEN", undercuts.map(undercut_text)),
-    "Found {breaches}, and {periods} in which a best deal is beaten.\n",
   ]
+  parts.append(sections)
+  parts.push(section("BEST DEALS THAT ARE BEATEN", undercuts.map(undercut_text)))
+  parts.push("Found {breaches}, and {periods} in which a best deal is beaten.\n")
   parts.join("\n")
 }
 
