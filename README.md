@@ -1,6 +1,6 @@
 # Festival Discount Overlap Finder
 
-Finds the moments in a shopping festival when overlapping promotions push a cosmetic's price below its floor, and shows the combination responsible. It prints each sample basket's price timeline, the breaches, and the moments when an advertised best deal is beaten.
+Finds the moments in a shopping festival when overlapping promotions push a cosmetic's price below its floor, and shows the combination responsible. It prints each sample basket's price timeline, the breaches, and the moments when an advertised best deal is beaten. With [`--top-up`](#top-ups), it also tries the baskets that shoppers top up, and answers by product.
 
 It needs Linux with glibc, and a C compiler to build. Keep `main.foreign` beside the program.
 
@@ -29,7 +29,7 @@ Give it any number of JSON files in UTF-8, such as one for each team. Each may h
 | `promotions` | `id`, `kind` (`presale`, `flash` or `coupon`), `starts`, `ends` and `discount`. It may have `groups` (the exclusive groups that it's in), `products` (all, if it's left out) and `min_spend` |
 | `best_deals` | `id`, `basket`, `price`, `starts` and `ends`: a promise that the basket won't be cheaper than that, then |
 
-A product that's in no sample basket gets a basket of one unit alone, named as in `mask (in no basket)`. These follow the sample baskets, in the order of the products, and are checked like any other.
+Without `--top-up`, a product that's in no sample basket gets a basket of one unit alone, named as in `mask (in no basket)`. These follow the sample baskets, in the order of the products, and are checked like any other.
 
 Spell a group the same way in every file. Two names that differ only in the case of A to Z or in spaces, such as `mall` and `Mall `, are refused.
 
@@ -64,18 +64,43 @@ Before it tries any, it writes a line to standard error for each basket with mor
 
 That counts the promotions that cover any of the basket's products, whatever their groups or minimum spends. It gives the highest count, and the first second with that count.
 
+## Top-ups
+Shoppers add a unit or a cheap filler to reach a coupon (凑单). `--top-up N`, with N from 1 to 10, tries the sample baskets, whatever their size, and builds every basket of one or two different products with at most N units in all. Each pair is built in both orders, since the order can move a fen. The files then need products and promotions, but no baskets. Best deals still name only sample baskets.
+
+**More units, or a third product, may go lower still.** So a clear report only speaks for the baskets that were tried.
+
+    tmp/main --top-up 2 examples/shop.json examples/promotions.json
+
+Two sections replace the timelines and the breaches. The first has a row for every product, with its lowest price per unit in any tried basket at any second. Amounts are for the whole line, and the smallest margin per unit comes first.
+
+    line        lowest    floor   margin  from                 basket                combination
+    1 × serum  ¥208.65  ¥219.00  -¥10.35  2026-11-10 23:59:59  serum alone           预售 + midnight flash + shop coupon
+    1 × mask    ¥65.68   ¥55.00   ¥10.68  2026-11-11 00:00:00  1 × serum + 1 × mask  midnight flash + 每满300减50
+
+The second shows each row that's below its floor as a breach, and then lists all the times when any tried basket takes that product below its floor. Times that touch or overlap are joined. It exits with 1 if any product is below its floor, or a best deal is beaten.
+
+The built baskets are priced a batch at a time on all cores, and aren't kept. Sixty products with N = 6 make 53,460. With a presale, two flash sales and a coupon each, and four shop-wide coupons, that takes about a second on four cores if few are open together. If they all stack, and open and close at different times, it takes 15 to 20 seconds, or about a minute with N = 10. Each of those runs needs under 15 MB. Twice the products make four times the baskets.
+
+The samples get the warning of a long run. After them, only the first built basket that needs one gets it.
+
 ## What's proved, and what's tested
 The proofs start from the festival as it was read, and cover the runs that finish. A combination is *allowed* at a second if its promotions are all open then, are each used once in the order above, and share no exclusive group. src/rules.stet defines the claims' terms.
 
 These are proved:
-- Every sample basket is checked, and every product is in at least one checked basket. A basket is only added for a product that no sample basket has, and holds one unit of it.
-- Each basket's timeline covers every second of the festival once, and a period only ends where its combination changes.
+- Every sample basket is checked, and every product is in at least one checked basket. Without `--top-up`, a basket is only added for a product that no sample basket has, and holds one unit of it.
+- Each printed timeline covers every second of the festival once, and a period only ends where its combination changes.
 - The combination of each period and each finding is allowed at every one of its seconds, and applying its discounts in order gives its prices to the fen.
 - At none of those seconds is an allowed combination cheaper: in total, or for a breach, on that line.
-- Every second at which an allowed combination takes a checked basket's line below its floor, or beats a best deal while it's advertised, is in a finding. Every finding is real, and each list of them is in order of their starts.
+- Every second at which an allowed combination beats a best deal while it's advertised is in a finding. Without `--top-up`, so is every second at which one takes a checked basket's line below its floor. Every such finding is real, and each list of them is in order of their starts.
 - A finding's sentence has the finding's price, and its table, which works the prices out afresh, ends at that same price. Printing an amount and laying out the cells are only tested.
-- Once it has read a festival, the command exits with 0 only if every product was checked and there's no such second. It exits with 1 only if it has a finding, and with either code only after writing the report.
+- Once it has read a festival, the command exits with 0 only if every product was checked, and at no second can a checked basket, built ones included, breach a floor or beat a best deal. It exits with 1 only if it has a finding, and with either code only after writing the report.
 - A discount follows the arithmetic above. It never raises a price, takes one below zero or changes a line that it doesn't cover, and a coupon's shares add up exactly.
+
+With `--top-up`, these are proved too, of the rows and times that the report is given to print:
+- The baskets that are tried are exactly the samples and those of one or two different products with at most N units, in both orders.
+- Each product has one row. No tried basket, at any second, gets it for less per unit, and a shopper can get the row's price in its basket, by its combination, throughout its period.
+- A second is in a product's times exactly when some tried basket can take it below its floor then. The times are in order and at least a second apart, and a product that has any has a row below its floor.
+- Raising N never raises a product's lowest price per unit, or drops a second from its times.
 
 These are only tested:
 - Reading and printing times, which calls glibc's `strptime`, `timegm` and `gmtime_r` in a sandbox (src/libc.c). Reading is compared with a second calendar, and with a plain reader on mistyped times in every form of date. That a date is on the calendar is checked on every call. One step is proved: once a date, a time of day and an offset have been read, an ending with 59 seconds stops exactly one second later, and no other time of day is moved.
@@ -83,7 +108,8 @@ These are only tested:
 - The warning of a long run, and that losing it changes nothing. Its count is compared with counting at every second. It's proved only that no warning comes before the input is accepted, or after the search has begun.
 - The names and order of the added baskets, and that each is added once.
 - Which of two equally cheap combinations is shown, that a finding is listed once and lasts as long as it can, and the order of findings that start together. The whole audit is compared with a model that prices every subset of the promotions at every second.
-- The rest of the report's text, including that it prints every timeline and finding. Each row of a finding's table is compared with that model.
+- With `--top-up`: which basket and period are shown in a tie, the order of the rows, the built baskets' names, which one is warned of, and refusing one that costs too much. The rows and times are compared with the same model.
+- The rest of the report's text, including that it prints every timeline, finding, row and time. Each row of a finding's table is compared with that model.
 - That the command finishes without a panic, and its other exit codes.
 
-Only the sample baskets and the added ones are checked, so another basket may still breach a floor. A product that's only in a gift set isn't checked alone. NOTES.md has the finer rules.
+Only the sample baskets and the added or built ones are checked, so another basket may still breach a floor. Without `--top-up`, a product that's only in a gift set isn't checked alone. NOTES.md has the finer rules.
