@@ -1,7 +1,7 @@
 # Notes
 
 ## Open questions
-None.
+- Should `--product` exit with 0 when its own report is clear, but the full report has a finding? The ticket only says that a report with a finding exits with 1. A 0 beside another product's breach would break rule 7, and one beside any beaten best deal would break README.md's promise. So the exit code is the full report's, and a run can print `Found 0 breaches, and 0 periods…` and exit with 1. An exit code for one product would need both of those reworded.
 
 ## Rules that must always hold
 1. Promotions in the same exclusive group are never combined.
@@ -10,11 +10,13 @@ None.
 4. No breach is missed: no permitted combination makes a checked basket, or a cosmetic in it, cheaper than the lowest price that was found.
 5. No discount raises a price or takes it below zero, and sharing out a coupon neither loses nor invents a fen.
 6. A time is read as its team wrote it, or refused. It's never moved to a nearby one. By an ending with 59 seconds, a team means the whole of that second.
-7. Exit code 0 means that every product was checked in at least one basket, and that none fell below its floor there at any second.
+7. Exit code 0 means that every product was checked in at least one basket, and that none fell below its floor there at any second. That holds with `--product` too.
 8. An ending written with 59 seconds covers that second, and never overlaps a window that starts at the next minute.
 9. With `--top-up`, no tried basket, at any second, gets a product for less per unit than its row shows, and a shopper can get that row's price by its combination.
 10. With `--top-up`, a second is in a product's listed times exactly when some tried basket can take it below its floor then.
 11. Raising `--top-up` never raises a product's lowest price per unit, or drops a second from its times.
+12. With `--product`, every timeline, row and finding that's shown has the same prices, times and combination as in the full report.
+13. With `--product`, none of these is left out: the timelines and beaten best deals of the baskets that hold the product, the breaches of its own floor, and with `--top-up` its row and its worst breach.
 
 ## Other rules
 - Discounts apply in one order: presales, then flash discounts, then coupons, and within a kind as they're listed. Other orders aren't tried.
@@ -29,7 +31,8 @@ None.
 - A period lasts as long as its combination stays the same. Findings are listed by when they start, and then in the order of their baskets and lines, or of their best deals.
 - With `--top-up`, a tie for a product's lowest price goes to the basket that ranks first, and then to its earliest period. Baskets rank by fewer units in all, then samples (in their order) before built ones, then fewer products, and then line by line: the product listed earlier, then the smaller quantity.
 - With `--top-up`, the rows go from the smallest margin per unit, with ties in the order of the products, and the breaches follow the rows. Prices and margins per unit are compared exactly. A product that's never discounted shows its list price from the start of the timelines.
-- Giving `--top-up` twice is refused.
+- Giving `--top-up` or `--product` twice is refused.
+- The argument after `--product` is the id, even if it starts with a dash. An id that no product has is refused after any mistake in the files, and before any warning.
 - Timelines run from the first start to the last end of any promotion or best deal.
 - A best deal that's above the list price is beaten by the list price.
 - An exclusive group holds for the whole basket, even if its promotions cover different products. A promotion may be in several groups.
