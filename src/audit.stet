@@ -1,7 +1,7 @@
 // Checks a whole festival against its floors and its advertised best deals.
 part audit_proofs
 
-import ./festival { Basket, BestDeal, Festival, Promotion }
+import ./festival { Basket, BestDeal, Festival, Product, Promotion }
 import ./rules {
   is_allowed, is_checked, is_during, is_in_any, is_lowest, is_right, is_unbroken, prices_with,
 }
@@ -207,6 +207,16 @@ pub fn Audit.of(festival: Festival) -> Audit {
 }
 
 pub fn Audit.is_clear(self) -> Bool { @breaches.is_empty() and @undercuts.is_empty() }
+
+// The part that concerns the chosen product, or all of it if none is chosen.
+pub fn Audit.narrowed_to(take self, chosen: Product?) -> Audit {
+  product = chosen else return self
+  Audit {
+    timelines: @timelines.filter(timeline => timeline.basket.holds(product)),
+    breaches: @breaches.filter(breach => breach.basket.lines[breach.line].product == product),
+    undercuts: @undercuts.filter(undercut => undercut.basket.holds(product)),
+  }
+}
 
 fn all_breaches(timelines: [Timeline]) -> List<Breach> {
   claim every breach in result {

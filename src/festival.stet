@@ -61,6 +61,8 @@ pub fn Line.floor(self) -> Fen { @product.floor * @quantity }
 
 pub fn Line.label(self) -> Text { "{@quantity} × {@product.id}" }
 
+pub fn Basket.holds(self, product: Product) -> Bool { @lines.any(line => line.product == product) }
+
 pub fn Basket.list_prices(self) -> List<Fen> {
   claim result == rules.list_prices_of(self)
 

@@ -1,12 +1,12 @@
 // Compares the audit with a slow model, which prices every subset of the promotions at every
 // second. The model follows README.md's words, and shares no logic with the program.
 import random
-import ./audit { Audit, Undercut }
+import ./audit { Audit, Breach, Undercut }
 import ./discounts { Discount }
 import ./festival { Basket, BestDeal, Festival, Kind, Line, Product, Promotion }
 import ./samples { window }
 import ./timeline { Period }
-import ./top_up { TopUpAudit }
+import ./top_up { Low, TopUpAudit }
 import ./windows { Window }
 
 const seconds = 8
@@ -249,17 +249,17 @@ fn finding_of(undercut: Undercut) -> Finding {
   Finding { basket: undercut.basket, subject: undercut.deal.id, row: row_of(undercut.period) }
 }
 
+fn finding_of_breach(breach: Breach) -> Finding {
+  subject = breach.basket.lines[breach.line].product.id
+  Finding { basket: breach.basket, subject, row: row_of(breach.period) }
+}
+
 fn check_audit(festival: Festival) {
   found = Audit.of(festival)
   expect found.timelines.map(timeline => (timeline.basket, timeline.total.map(row_of)))
     == model_baskets(festival).map(basket => (basket, model_totals(festival, basket)))
 
-  breaches = found.breaches.map(breach => {
-    subject = breach.basket.lines[breach.line].product.id
-    Finding { basket: breach.basket, subject, row: row_of(breach.period) }
-  })
-
-  expect breaches == model_breaches(festival)
+  expect found.breaches.map(finding_of_breach) == model_breaches(festival)
   expect found.undercuts.map(finding_of) == model_undercuts(festival)
 }
 
@@ -369,6 +369,11 @@ fn model_low(festival: Festival, tried: [Basket], product: Product) -> (Priced, 
   (all.sorted_by(each => per_60_units(each.price, each.line))[0], times)
 }
 
+fn price_and_times_of(low: Low) -> (Priced, List<Window>) {
+  row = row_of(low.period)
+  (Priced { basket: low.basket, line: low.item(), price: low.price(), row }, low.below_floor)
+}
+
 // Half of these have no samples, so that the built baskets decide more.
 pub fn some_top_up_festival(seed: u64) -> Festival {
   festival = some_festival(seed / 2)
@@ -383,11 +388,7 @@ test "the top-up audit has the model's lows and times, in its order" {
     festival = some_top_up_festival(u64(seed))
     tried = model_tried(festival, most_units)
     found = TopUpAudit.of(festival, most_units)
-    lows = found.lows.map(low => {
-      row = row_of(low.period)
-      (Priced { basket: low.basket, line: low.item(), price: low.price(), row }, low.below_floor)
-    })
-
+    lows = found.lows.map(price_and_times_of)
     expected = festival.products.map(product => model_low(festival, tried, product))
     expect lows == expected.sorted_by(((priced, _)) => margin_of(priced))
     expect found.undercuts.map(finding_of) == model_undercuts(festival)
@@ -411,4 +412,40 @@ test "the model's top-ups are a real mix" {
   }
 
   expect [in_sample, first_of_pair, second_of_pair, with_gaps, clear].all(count => count > 10)
+}
+
+fn has_item(basket: Basket, id: Str) -> Bool { basket.lines.any(line => line.product.id == id) }
+
+const narrowed_festival_count = 100
+
+test "a narrowed audit has the model's timelines and findings for that product, in its order" {
+  for seed in 0..narrowed_festival_count {
+    festival = some_festival(u64(seed))
+    timelines = model_baskets(festival).map(basket => (basket, model_totals(festival, basket)))
+    (breaches, undercuts) = (model_breaches(festival), model_undercuts(festival))
+    full = Audit.of(festival)
+    for product in festival.products {
+      shown = full.narrowed_to(product)
+      expect shown.timelines.map(timeline => (timeline.basket, timeline.total.map(row_of)))
+        == timelines.filter(((basket, _)) => has_item(basket, product.id))
+      expect shown.breaches.map(finding_of_breach)
+        == breaches.filter(each => each.subject == product.id)
+      expect shown.undercuts.map(finding_of)
+        == undercuts.filter(each => has_item(each.basket, product.id))
+    }
+  }
+}
+
+test "a narrowed top-up audit has the model's low and beaten deals for that product" {
+  for seed in 0..narrowed_festival_count {
+    festival = some_top_up_festival(u64(seed))
+    (tried, undercuts) = (model_tried(festival, 3), model_undercuts(festival))
+    full = TopUpAudit.of(festival, 3)
+    for product in festival.products {
+      shown = full.narrowed_to(product)
+      expect shown.lows.map(price_and_times_of) == [model_low(festival, tried, product)]
+      expect shown.undercuts.map(finding_of)
+        == undercuts.filter(each => has_item(each.basket, product.id))
+    }
+  }
 }

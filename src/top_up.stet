@@ -198,6 +198,15 @@ pub fn TopUpAudit.is_clear(self) -> Bool {
   not @lows.any(low => low.is_breach()) and @undercuts.is_empty()
 }
 
+// The part that concerns the chosen product, or all of it if none is chosen.
+pub fn TopUpAudit.narrowed_to(take self, chosen: Product?) -> TopUpAudit {
+  product = chosen else return self
+  TopUpAudit {
+    lows: @lows.filter(low => low.item().product == product),
+    undercuts: @undercuts.filter(undercut => undercut.basket.holds(product)),
+  }
+}
+
 // Each product's low among the baskets that have been counted so far.
 type Tally { festival: read Festival, most_units: MostUnits, span: Window, lows: Map<Product, Low> }
   claim holds_promotions(@span, @festival.promotions)
