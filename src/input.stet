@@ -200,7 +200,7 @@ fn add_best_deal(edit festival: Festival, entry: BestDealJson) {
   })
 }
 
-fn find_product(festival: Festival, id: Str) -> Product {
+pub fn find_product(festival: Festival, id: Str) -> Product {
   festival.products.first_where(product => product.id == id)
     else fail problem("there's no product \"{id}\"")
 }

@@ -1,4 +1,4 @@
-// overlaps [--top-up N] FILE...
+// overlaps [--top-up N] [--product ID] FILE...
 //
 // Reads a festival from the teams' files, and prints its audit.
 import cli
@@ -13,13 +13,16 @@ import ./warnings
 
 // Finds the moments when overlapping promotions push a cosmetic's price below its floor.
 data Options {
-  files: Files,        // JSON files with the products, baskets, promotions and best deals
-  top_up: MostUnits?,  // also try every basket of one or two products, with up to N units
+  files: Files,           // JSON files with the products, baskets, promotions and best deals
+  top_up: MostUnits?,     // also try every basket of one or two products, with up to N units
+  product: cli.AnyText?,  // show only this product's part; the exit code still covers them all
 }
 
 type Files = List<cli.File> where it.size > 0
 
-Options is cli.Cli { files as "FILE", top_up as "--top-up N" }
+Options is cli.Cli {
+  files as "FILE", top_up as "--top-up N", product as "--product ID"
+}
 
 const found_problems: u8 = 1
 const bad_input: u8 = 2
@@ -28,6 +31,10 @@ const lost_output: u8 = 3
 fn read_source(file: cli.File) -> Source {
   contents = io.read(file.path()) catch e { fail InputError { message: "{e.unquoted()}" } }
   Source { name: file.text(), contents }
+}
+
+fn refuse(error: InputError) -> u8 {
+  io.report(bad_input, "overlaps: {system.unquoted_line(error.message)}")
 }
 
 fn warn(messages: [Text]) {
@@ -70,32 +77,37 @@ fn main() -> u8 {
     input.read(_, _) returned _ and Audit.of never called and TopUpAudit.of never called
   }
 
-  // What it writes is the report of the audit of what it read.
+  // What it writes is the report of the audit of what it read, once that's been narrowed.
   claim before Audit.of(given) { last input.read(_, limit) returned given and limit is none }
   claim before TopUpAudit.of(given, units) {
     last input.read(_, limit) returned given and limit == units
   }
 
-  claim before report.text(found) { last Audit.of(_) returned found }
-  claim before report.top_up_text(found) { last TopUpAudit.of(_, _) returned found }
+  claim before Audit.narrowed_to(found, _) { last Audit.of(_) returned found }
+  claim before TopUpAudit.narrowed_to(found, _) { last TopUpAudit.of(_, _) returned found }
+  claim before report.text(shown) { last Audit.narrowed_to(_, _) returned shown }
+  claim before report.top_up_text(shown) { last TopUpAudit.narrowed_to(_, _) returned shown }
   claim before io.write_stdout(bytes) {
     (last report.text(_) returned written and bytes == written.bytes)
       or (last report.top_up_text(_) returned by_product and bytes == by_product.bytes)
   }
 
   options = cli.read<Options>("overlaps", reject_repeats: true) catch e { return cli.report(e) }
-  festival = input.read(options.files.map(read_source), options.top_up) catch e {
-    return io.report(bad_input, "overlaps: {system.unquoted_line(e.message)}")
+  festival = input.read(options.files.map(read_source), options.top_up) catch e { return refuse(e) }
+
+  chosen = options.product.map(id => input.find_product(festival, id.text())) catch e {
+    return refuse(e)
   }
 
-  (text, is_clear) = if options.top_up is some(most_units) {
+  // Exit code 0 speaks for every product, so the audit is judged before it's narrowed.
+  (is_clear, text) = if options.top_up is some(most_units) {
     warn(warnings.of_top_ups(festival, most_units))
     findings = TopUpAudit.of(festival, most_units)
-    (report.top_up_text(findings), findings.is_clear())
+    (findings.is_clear(), report.top_up_text(findings.narrowed_to(chosen)))
   } else {
     warn(warnings.of(festival))
     findings = Audit.of(festival)
-    (report.text(findings), findings.is_clear())
+    (findings.is_clear(), report.text(findings.narrowed_to(chosen)))
   }
 
   io.write_stdout(text) catch e {
