@@ -1106,3 +1106,46 @@ test "giving --product twice, or with no id, exits with 2" with scenarios {
     expect result.stderr.contains("--product")
   })
 }
+
+// Exit code 0 would say that no product is below its floor, and that no best deal is beaten.
+test "a finding that isn't shown still exits with 1" with scenarios {
+  festival = each(three_products([230, 75, 160]), three_products(low_floors, beaten_deals))
+  (options, noun) = each(("", "breaches"), ("--top-up 1", "products below the floor"))
+  with_tool(() => {
+    write_file("festival", festival)
+    result = run_command("{options} --product 口红 festival")
+    expect result.exit_code == 1 and result.stderr.is_empty()
+    expect result.stdout.ends_with(
+      "Found 0 {noun}, and 0 periods in which a best deal is beaten.\n"
+    )
+  })
+}
+
+test "the only product's report is the full one, whatever its id" with scenarios {
+  (id, options) = (each("-serum", " night serum "), each("", "--top-up 2"))
+  with_tool(() => {
+    write_file("shop", shop.replace("serum", id))
+    full = run_command("{options} shop sales")
+    expect full.exit_code == 0 and run_command("{options} --product '{id}' shop sales") == full
+  })
+}
+
+test "a mistake about another product is still refused" with scenarios {
+  expect_run("--product {each("mask", "unknown")}", three_products([301, 50, 160]), CommandResult {
+    exit_code: 2,
+    stderr: "overlaps: festival: product \"serum\": its floor is above its price\n",
+  })
+}
+
+test "another product's basket still gets its warning, unless the id is refused" with scenarios {
+  options = each("", "--top-up 1")
+  with_tool(() => {
+    write_file("festival", three_products(low_floors))
+    write_file("rivals", "\{\"promotions\": [{rival_sales("r", "口红", 19).join(", ")}]}")
+    full = run_command("{options} festival rivals")
+    expect full.stderr.contains("has 21 promotions open")
+    expect run_command("{options} --product mask festival rivals").stderr == full.stderr
+    expect run_command("{options} --product soap festival rivals").stderr
+      == "overlaps: there's no product \"soap\"\n"
+  })
+}

@@ -42,6 +42,11 @@ sed 's/16:00:00Z/15:59:59Z/' festival.json > early.json
 expect_exit 1 "$PROGRAM" early.json
 expect_text out '2026-11-10 23:59:59 until 2026-11-11 00:00:00 (1 s)'
 
+# An id in Chinese is matched in any locale.
+mv out expected
+expect_exit 1 env LC_ALL=C "$PROGRAM" --product 精华 early.json
+diff expected out
+
 expect_exit 2 "$PROGRAM" missing
 expect_text err 'no such file or folder'
 
