@@ -3,7 +3,8 @@ part audit_proofs
 
 import ./festival { Basket, BestDeal, Festival, Product, Promotion }
 import ./rules {
-  is_allowed, is_checked, is_during, is_in_any, is_lowest, is_right, is_unbroken, prices_with,
+  is_allowed, is_checked, is_during, is_in, is_in_any, is_lowest, is_right, is_unbroken,
+  prices_with,
 }
 import ./search { whole_basket }
 import ./timeline { Period, Timeline }
@@ -25,6 +26,10 @@ pub spec fn is_below_floor(prices: [Int], line: Int, basket: Basket) -> Bool {
   price = prices.get(line) else return false
   item = basket.lines.get(line) else return false
   price < item.product.floor * item.quantity
+}
+
+spec fn is_breach_of(breach: Breach, product: Product) -> Bool {
+  breach.basket.lines.get(breach.line) is some(item) and item.product == product
 }
 
 pub spec fn is_true_breach(breach: Breach, promotions: [Promotion]) -> Bool {
@@ -87,6 +92,24 @@ pub spec fn are_undercuts_of(undercuts: [Undercut], festival: Festival) -> Bool 
     and every i in 1..undercuts.size {
       undercuts[i - 1].period.window.start <= undercuts[i].period.window.start
     }
+}
+
+// The undercuts have every best deal that a sample with the product can beat at that second.
+pub spec fn has_undercuts_for(
+  undercuts: [Undercut],
+  product: Product,
+  second: Int,
+  festival: Festival,
+) -> Bool {
+  every basket in festival.baskets {
+    every deal in festival.best_deals {
+      if is_in(product, basket)
+          and deal.basket_id == basket.id
+          and can_beat(deal, basket, second, festival.promotions) {
+        has_undercut(undercuts, deal, second)
+      }
+    }
+  }
 }
 
 // At no second can any of the basket's lines go below its floor.
@@ -210,11 +233,39 @@ pub fn Audit.is_clear(self) -> Bool { @breaches.is_empty() and @undercuts.is_emp
 
 // The part that concerns the chosen product, or all of it if none is chosen.
 pub fn Audit.narrowed_to(take self, chosen: Product?) -> Audit {
+  claim if chosen is none { result == self }
+
+  // It has all of the product's entries and no others, unchanged and in the same order.
+  claim if chosen is some(wanted) {
+    result.timelines == @timelines.filter(timeline => is_in(wanted, timeline.basket))
+      and result.breaches == @breaches.filter(breach => is_breach_of(breach, wanted))
+      and result.undercuts == @undercuts.filter(undercut => is_in(wanted, undercut.basket))
+  }
+
   product = chosen else return self
   Audit {
     timelines: @timelines.filter(timeline => timeline.basket.holds(product)),
     breaches: @breaches.filter(breach => breach.basket.lines[breach.line].product == product),
     undercuts: @undercuts.filter(undercut => undercut.basket.holds(product)),
+  }
+}
+
+// A manager who reads only one product's part misses no second at which it can go below its floor,
+// or at which a sample that holds it can beat a best deal.
+pub proof fn narrowing_hides_nothing(festival: Festival, product: Product, second: Int) {
+  require is_checked(festival)
+  claim if Audit.of(festival).narrowed_to(product) returns shown {
+    every basket in festival.all_baskets() {
+      every line, item in basket.lines {
+        if item.product == product and can_breach(basket, line, second, festival.promotions) {
+          has_breach(shown.breaches, basket, line, second)
+        }
+      }
+    }
+  }
+
+  claim if Audit.of(festival).narrowed_to(product) returns shown {
+    has_undercuts_for(shown.undercuts, product, second, festival)
   }
 }
 

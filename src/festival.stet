@@ -61,7 +61,11 @@ pub fn Line.floor(self) -> Fen { @product.floor * @quantity }
 
 pub fn Line.label(self) -> Text { "{@quantity} × {@product.id}" }
 
-pub fn Basket.holds(self, product: Product) -> Bool { @lines.any(line => line.product == product) }
+pub fn Basket.holds(self, product: Product) -> Bool {
+  claim result == rules.is_in(product, self)
+
+  @lines.any(line => line.product == product)
+}
 
 pub fn Basket.list_prices(self) -> List<Fen> {
   claim result == rules.list_prices_of(self)

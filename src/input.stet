@@ -201,6 +201,9 @@ fn add_best_deal(edit festival: Festival, entry: BestDealJson) {
 }
 
 pub fn find_product(festival: Festival, id: Str) -> Product {
+  claim succeeds == any product in festival.products { product.id == id }
+  claim if succeeds { result.id == id and festival.products.has(result) }
+
   festival.products.first_where(product => product.id == id)
     else fail problem("there's no product \"{id}\"")
 }

@@ -6,6 +6,7 @@ import io
 import system
 import ./audit { Audit, is_safe }
 import ./built { MostUnits }
+import ./festival { Festival, Product }
 import ./input { InputError, Source }
 import ./report
 import ./top_up { TopUpAudit, has_finding, is_safe_to_top_up }
@@ -39,6 +40,12 @@ fn refuse(error: InputError) -> u8 {
 
 fn warn(messages: [Text]) {
   for message in messages { io.print_error("overlaps: {message}") }
+}
+
+// It's the festival's product with exactly the option's id, or none without the option.
+spec fn is_chosen(chosen: Product?, options: Options, festival: Festival) -> Bool {
+  id = options.product else return chosen is none
+  chosen is some(product) and product.id == id.text() and festival.products.has(product)
 }
 
 fn main() -> u8 {
@@ -83,8 +90,18 @@ fn main() -> u8 {
     last input.read(_, limit) returned given and limit == units
   }
 
-  claim before Audit.narrowed_to(found, _) { last Audit.of(_) returned found }
-  claim before TopUpAudit.narrowed_to(found, _) { last TopUpAudit.of(_, _) returned found }
+  claim before Audit.narrowed_to(found, product) {
+    last Audit.of(given) returned found
+      and last cli.read<Options> returned asked
+      and is_chosen(product, asked, given)
+  }
+
+  claim before TopUpAudit.narrowed_to(found, product) {
+    last TopUpAudit.of(given, _) returned found
+      and last cli.read<Options> returned asked
+      and is_chosen(product, asked, given)
+  }
+
   claim before report.text(shown) { last Audit.narrowed_to(_, _) returned shown }
   claim before report.top_up_text(shown) { last TopUpAudit.narrowed_to(_, _) returned shown }
   claim before io.write_stdout(bytes) {

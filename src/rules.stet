@@ -23,6 +23,10 @@ pub spec fn lists_its_products(festival: Festival) -> Bool {
   }
 }
 
+pub spec fn is_in(product: Product, basket: Basket) -> Bool {
+  any line in basket.lines { line.product == product }
+}
+
 pub spec fn is_in_any(product: Product, baskets: [Basket]) -> Bool {
   any basket in baskets {
     any line in basket.lines { line.product == product }

@@ -3,14 +3,14 @@ part top_up_proofs
 
 import parallel
 import ./audit {
-  Undercut, are_undercuts_of, can_breach, is_below_floor, can_beat, keeps_its_floors,
-  second_has_period,
+  Undercut, are_undercuts_of, can_breach, is_below_floor, can_beat, has_undercuts_for,
+  keeps_its_floors, second_has_period,
 }
 import ./built { MostUnits, is_in_batch }
 import ./discounts { Fen }
 import ./festival { Basket, Festival, Line, Product, Promotion }
 import ./rules {
-  follows_lowest, is_allowed, is_built, is_checked, is_during, lists_its_products, is_lowest,
+  follows_lowest, is_allowed, is_built, is_checked, is_during, is_in, lists_its_products, is_lowest,
   is_right, is_tried, list_prices_of, prices_with,
 }
 import ./timeline { Period, Timeline, picks_give_prices }
@@ -200,10 +200,34 @@ pub fn TopUpAudit.is_clear(self) -> Bool {
 
 // The part that concerns the chosen product, or all of it if none is chosen.
 pub fn TopUpAudit.narrowed_to(take self, chosen: Product?) -> TopUpAudit {
+  claim if chosen is none { result == self }
+
+  // It has all of the product's entries and no others, unchanged and in the same order.
+  claim if chosen is some(wanted) {
+    result.lows == @lows.filter(low => is_for(low, wanted))
+      and result.undercuts == @undercuts.filter(undercut => is_in(wanted, undercut.basket))
+  }
+
   product = chosen else return self
   TopUpAudit {
-    lows: @lows.filter(low => low.item().product == product),
+    lows: @lows.filter(low => low.basket.lines[low.line].product == product),
     undercuts: @undercuts.filter(undercut => undercut.basket.holds(product)),
+  }
+}
+
+// A manager who reads only one product's part gets its low among all the tried baskets, whatever
+// the filler, and misses no second at which a sample that holds it can beat a best deal.
+pub proof fn narrowing_hides_nothing(
+  festival: Festival,
+  most_units: MostUnits,
+  product: Product,
+  second: Int,
+) {
+  require is_checked(festival) and festival.products.has(product)
+  claim if TopUpAudit.of(festival, most_units).narrowed_to(product) returns shown {
+    shown.lows.size > 0
+      and (every low in shown.lows { is_low_of(low, product, festival, most_units) })
+      and has_undercuts_for(shown.undercuts, product, second, festival)
   }
 }
 
