@@ -1,6 +1,6 @@
 # Festival Discount Overlap Finder
 
-Finds the moments in a shopping festival when overlapping promotions push a cosmetic's price below its floor, and shows the combination responsible. It prints each sample basket's price timeline, the breaches, and the moments when an advertised best deal is beaten. With [`--top-up`](#top-ups), it also tries the baskets that shoppers top up, and answers by product.
+Finds the moments in a shopping festival when overlapping promotions push a cosmetic's price below its floor, and shows the combination responsible. It prints each sample basket's price timeline, the breaches, and the moments when an advertised best deal is beaten. With [`--top-up`](#top-ups), it also tries the baskets that shoppers top up, and answers by product. With [`--product`](#one-product), it shows only one product's part of either report.
 
 It needs Linux with glibc, and a C compiler to build. Keep `main.foreign` beside the program.
 
@@ -83,24 +83,42 @@ The built baskets are priced a batch at a time on all cores, and aren't kept. Si
 
 The samples get the warning of a long run. After them, only the first built basket that needs one gets it.
 
+## One product
+`--product ID` narrows the report to one product. The id is matched exactly, including case and spaces, and one that no product has exits with 2.
+
+    tmp/main --product mask examples/shop.json examples/promotions.json
+
+- The timelines and the beaten best deals are those of the baskets that hold it, including its `(in no basket)` one.
+- The breaches are those of its own floor, and not another product's in a basket that they share.
+- With `--top-up`, there's only its row and its worst breach. Any other product can still be its filler.
+
+What's shown has the same prices, times, combinations and order as in the full report, and the last line counts only that. Everything is still read and checked, so the search takes as long, and the warnings are the same.
+
+**The exit code is the full report's,** so 0 still means that every product and best deal is clear. The run above shows no breach of the mask's floor, but the serum's is enough to make it exit with 1. For one product's verdict, read the last line.
+
 ## What's proved, and what's tested
 The proofs start from the festival as it was read, and cover the runs that finish. A combination is *allowed* at a second if its promotions are all open then, are each used once in the order above, and share no exclusive group. src/rules.stet defines the claims' terms.
 
-These are proved:
+These are proved, before `--product` leaves anything out:
 - Every sample basket is checked, and every product is in at least one checked basket. Without `--top-up`, a basket is only added for a product that no sample basket has, and holds one unit of it.
 - Each printed timeline covers every second of the festival once, and a period only ends where its combination changes.
 - The combination of each period and each finding is allowed at every one of its seconds, and applying its discounts in order gives its prices to the fen.
 - At none of those seconds is an allowed combination cheaper: in total, or for a breach, on that line.
 - Every second at which an allowed combination beats a best deal while it's advertised is in a finding. Without `--top-up`, so is every second at which one takes a checked basket's line below its floor. Every such finding is real, and each list of them is in order of their starts.
 - A finding's sentence has the finding's price, and its table, which works the prices out afresh, ends at that same price. Printing an amount and laying out the cells are only tested.
-- Once it has read a festival, the command exits with 0 only if every product was checked, and at no second can a checked basket, built ones included, breach a floor or beat a best deal. It exits with 1 only if it has a finding, and with either code only after writing the report.
+- Once it has read a festival, the command exits with 0 only if every product was checked, and at no second can a checked basket, built ones included, breach a floor or beat a best deal. It exits with 1 only if it has a finding, which `--product` may leave unshown, and with either code only after writing the report.
 - A discount follows the arithmetic above. It never raises a price, takes one below zero or changes a line that it doesn't cover, and a coupon's shares add up exactly.
 
-With `--top-up`, these are proved too, of the rows and times that the report is given to print:
+With `--top-up`, these are proved too, of the rows and times that the full report is given to print:
 - The baskets that are tried are exactly the samples and those of one or two different products with at most N units, in both orders.
 - Each product has one row. No tried basket, at any second, gets it for less per unit, and a shopper can get the row's price in its basket, by its combination, throughout its period.
 - A second is in a product's times exactly when some tried basket can take it below its floor then. The times are in order and at least a second apart, and a product that has any has a row below its floor.
 - Raising N never raises a product's lowest price per unit, or drops a second from its times.
+
+With `--product`, these are proved of what the report is given to print:
+- It's narrowed to the product with exactly that id. Without the option, nothing is left out.
+- It has all of the full report's timelines, rows and findings that belong to the product, and no others, unchanged and in the same order.
+- It misses no second at which a checked basket can take the product below its floor, or a sample that holds it can beat a best deal.
 
 These are only tested:
 - Reading and printing times, which calls glibc's `strptime`, `timegm` and `gmtime_r` in a sandbox (src/libc.c). Reading is compared with a second calendar, and with a plain reader on mistyped times in every form of date. That a date is on the calendar is checked on every call. One step is proved: once a date, a time of day and an offset have been read, an ending with 59 seconds stops exactly one second later, and no other time of day is moved.
@@ -109,6 +127,7 @@ These are only tested:
 - The names and order of the added baskets, and that each is added once.
 - Which of two equally cheap combinations is shown, that a finding is listed once and lasts as long as it can, and the order of findings that start together. The whole audit is compared with a model that prices every subset of the promotions at every second.
 - With `--top-up`: which basket and period are shown in a tie, the order of the rows, the built baskets' names, which one is warned of, and refusing one that costs too much. The rows and times are compared with the same model.
+- With `--product`: the message and exit code for an unknown, missing or repeated id, and the counts in the last line. What's shown is also compared with the same model.
 - The rest of the report's text, including that it prints every timeline, finding, row and time. Each row of a finding's table is compared with that model.
 - That the command finishes without a panic, and its other exit codes.
 
