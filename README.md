@@ -97,38 +97,42 @@ What's shown has the same prices, times, combinations and order as in the full r
 **The exit code is the full report's,** so 0 still means that every product and best deal is clear. The run above shows no breach of the mask's floor, but the serum's is enough to make it exit with 1. For one product's verdict, read the last line.
 
 ## What's proved, and what's tested
-The proofs start from the festival as it was read, and cover the runs that finish. A combination is *allowed* at a second if its promotions are all open then, are each used once in the order above, and share no exclusive group. src/rules.stet defines the claims' terms.
+The proofs start from the festival as it was read, and end at the timelines, rows and findings that the report is given to print. **Reading and printing are only tested,** but for the few steps that are named below. The proofs cover the runs that finish.
 
-These are proved, before `--product` leaves anything out:
+A *finding* is a breach or a beaten best deal. A combination is *allowed* at a second if its promotions are all open then, are each used once in the order above, and share no exclusive group. src/rules.stet defines the claims' terms.
+
+These are proved of the full report:
 - Every sample basket is checked, and every product is in at least one checked basket. Without `--top-up`, a basket is only added for a product that no sample basket has, and holds one unit of it.
-- Each printed timeline covers every second of the festival once, and a period only ends where its combination changes.
+- Each timeline covers every second of the festival once, and a period only ends where its combination changes.
 - The combination of each period and each finding is allowed at every one of its seconds, and applying its discounts in order gives its prices to the fen.
-- At none of those seconds is an allowed combination cheaper: in total, or for a breach, on that line.
-- Every second at which an allowed combination beats a best deal while it's advertised is in a finding. Without `--top-up`, so is every second at which one takes a checked basket's line below its floor. Every such finding is real, and each list of them is in order of their starts.
-- A finding's sentence has the finding's price, and its table, which works the prices out afresh, ends at that same price. Printing an amount and laying out the cells are only tested.
-- Once it has read a festival, the command exits with 0 only if every product was checked, and at no second can a checked basket, built ones included, breach a floor or beat a best deal. It exits with 1 only if it has a finding, which `--product` may leave unshown, and with either code only after writing the report.
+- A timeline or a beaten best deal has the lowest total that any allowed combination gives at those seconds. A breach has the lowest price for its line.
+- Every finding is real. Breaches and beaten best deals are each in order of their starts, except that breaches follow the rows with `--top-up`.
+- No second is missed at which a best deal is advertised and its basket can be had for less. Without `--top-up`, no second is missed at which a line of a checked basket can go below its floor.
+- A finding's sentence gives its price, and its table, which works the prices out afresh, ends at that same price.
+- Once it has read a festival, the command exits with 0 only if every product was checked, no checked basket can ever breach a floor, and no best deal can be beaten. Added and built baskets are checked against the floors alone: a best deal is only checked against the sample basket that it names.
+- It exits with 1 only if it has a finding, which `--product` may leave unshown. Either verdict, 0 or 1, comes only after the report is written.
 - A discount follows the arithmetic above. It never raises a price, takes one below zero or changes a line that it doesn't cover, and a coupon's shares add up exactly.
 
-With `--top-up`, these are proved too, of the rows and times that the full report is given to print:
+With `--top-up`, these are proved too:
 - The baskets that are tried are exactly the samples and those of one or two different products with at most N units, in both orders.
 - Each product has one row. No tried basket, at any second, gets it for less per unit, and a shopper can get the row's price in its basket, by its combination, throughout its period.
-- A second is in a product's times exactly when some tried basket can take it below its floor then. The times are in order and at least a second apart, and a product that has any has a row below its floor.
+- A product's times below its floor have exactly the seconds at which some tried basket can take it there. They're in order and at least a second apart. If it has any such time, the price in its row is below its floor.
 - Raising N never raises a product's lowest price per unit, or drops a second from its times.
 
-With `--product`, these are proved of what the report is given to print:
-- It's narrowed to the product with exactly that id. Without the option, nothing is left out.
+With `--product`, these are proved:
+- The report is narrowed to the product with exactly that id. Without the option, nothing is left out.
 - It has all of the full report's timelines, rows and findings that belong to the product, and no others, unchanged and in the same order.
 - It misses no second at which a checked basket can take the product below its floor, or a sample that holds it can beat a best deal.
 
 These are only tested:
 - Reading and printing times, which calls glibc's `strptime`, `timegm` and `gmtime_r` in a sandbox (src/libc.c). Reading is compared with a second calendar, and with a plain reader on mistyped times in every form of date. That a date is on the calendar is checked on every call. One step is proved: once a date, a time of day and an offset have been read, an ending with 59 seconds stops exactly one second later, and no other time of day is moved.
-- Reading the files, and refusing group names that nearly match. Generated festivals are written out and read back.
-- The warning of a long run, and that losing it changes nothing. Its count is compared with counting at every second. It's proved only that no warning comes before the input is accepted, or after the search has begun.
+- Reading the options and the files, and keeping the files in the order given. That includes accepting good input, and refusing mistakes such as group names that nearly match. Generated festivals are written out and read back.
+- The warning of a long run, and that the report and exit code are the same if it can't be written. Its count is compared with counting at every second. It's proved only that no warning comes before the input is accepted, or after the search has begun.
 - The names and order of the added baskets, and that each is added once.
 - Which of two equally cheap combinations is shown, that a finding is listed once and lasts as long as it can, and the order of findings that start together. The whole audit is compared with a model that prices every subset of the promotions at every second.
 - With `--top-up`: which basket and period are shown in a tie, the order of the rows, the built baskets' names, which one is warned of, and refusing one that costs too much. The rows and times are compared with the same model.
 - With `--product`: the message and exit code for an unknown, missing or repeated id, and the counts in the last line. What's shown is also compared with the same model.
-- The rest of the report's text, including that it prints every timeline, finding, row and time. Each row of a finding's table is compared with that model.
-- That the command finishes without a panic, and its other exit codes.
+- The rest of the report's text, including how amounts are written and tables laid out, and that it prints every timeline, period, finding, row and time. Each row of a finding's table is compared with that model.
+- That the command finishes without a panic, and when it exits with 2 or 3.
 
 Only the sample baskets and the added or built ones are checked, so another basket may still breach a floor. Without `--top-up`, a product that's only in a gift set isn't checked alone. NOTES.md has the finer rules.
