@@ -106,7 +106,7 @@ These are proved of the full report:
 - Each timeline covers every second of the festival once, and a period only ends where its combination changes.
 - The combination of each period and each finding is allowed at every one of its seconds, and applying its discounts in order gives its prices to the fen.
 - A timeline or a beaten best deal has the lowest total that any allowed combination gives at those seconds. A breach has the lowest price for its line.
-- Every finding is real. Breaches and beaten best deals are each in order of their starts, except that breaches follow the rows with `--top-up`.
+- Every finding is real. Beaten best deals are in order of their starts, and without `--top-up`, so are breaches.
 - No second is missed at which a best deal is advertised and its basket can be had for less. Without `--top-up`, no second is missed at which a line of a checked basket can go below its floor.
 - A finding's sentence gives its price, and its table, which works the prices out afresh, ends at that same price.
 - Once it has read a festival, the command exits with 0 only if every product was checked, no checked basket can ever breach a floor, and no best deal can be beaten. Added and built baskets are checked against the floors alone: a best deal is only checked against the sample basket that it names.
