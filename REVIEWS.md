@@ -30,3 +30,32 @@ These take long, on four cores, with 60 products, four shop-wide coupons, and ev
 
 10. **A long top-up gets no warning if no basket has over 20 promotions.** `--top-up 6` took 6 s with four promotions for each product, 22 s with five and 84 s with six. With eight it had printed nothing when it was stopped after 3 minutes, and at that rate needs over 20.
 11. **A gift set soon becomes too slow,** though it's warned of. With four promotions for each product, a sample of five products took 2 s, and one of six 36 s. One of seven was stopped after 2 minutes, and at that rate one of ten needs weeks. README.md's "24 take about a second" held for one line. A basket of 24 products with one sale each took 2.6 s, and one of 28 took 47 s.
+
+## 2027-01-08, second review, at d26720d
+**No bug was found.** This one looked where the first didn't, and the first one's list still stands.
+
+### What was tried
+- 1,500 random festivals with odd ids (Chinese, accents, emoji, quotes, and the report's own words), baskets of up to 24 lines, and amounts up to the 64-bit limit, with and without each option. All 9,678 findings' tables replayed to the fen in a separate model, and their rows were of equal width on a terminal. Exactly the festivals that overflow were refused. 300 were run again on one core, with the same output.
+- 6,000 mistyped copies of the example files. None caused a panic, no broken JSON was accepted, and each refusal was one line with no report.
+- By hand: two documents in a file, one inside another, two discounts in one promotion, keys repeated through escapes, huge exponents, more schedule notation, ids such as `--help` or not in UTF-8, and a sample with an added basket's name under `--product`.
+- Trouble during a run: signals, a pause of 35 s, the C helper killed or missing, a slow input pipe, a non-blocking output pipe, and 24 runs at once. None gave 0 or 1 without the whole report. A killed helper gives 101, which README.md doesn't list.
+
+### For the owner to decide
+As above, each was seen and follows the tickets or notes, and the product and the sales are the same.
+
+These exit with 0 and give no warning:
+
+12. **Minimum spends are judged one after another.** Two stacking coupons of ¥15 off ¥100 give ¥85, since the first takes the basket below the second's minimum. A checkout that judges both on the starting price (平行优惠) charges ¥70. A ticket settled this, but it's worth checking for each platform.
+13. **A date that's exported with `0:00` ends a day early.** A sale from `2026/11/1 0:00` to `2026/11/11 0:00` is clear beside one on the 11th, while the same dates alone are a breach. A spreadsheet may add that time by itself.
+14. **A wrong year isn't noticed.** A sale left at `2025-11-11` from last year's file overlaps nothing. The only sign is a timeline that's a year long.
+15. **A range of days can be read as an offset,** as in item 2. A sale from `2026-11-10` to `2026-11-10 -1112`, meant as up to 12 November, stops at 19:12 on the 11th and misses a sale on the 12th. No zone has the offset −11:12.
+16. **The order of the keys in a sample's `items` can change the verdict,** by one fen. Beside a second ¥100 product and with ¥40.01 off the total, the product costs ¥80.00 if it's listed first, and ¥79.99 if it's second. Tools that sort JSON keys change that order.
+
+This exits with 2:
+
+17. **A full-width space around a time is refused,** though NOTES.md says that blanks there are ignored, and it counts as a blank in an id and as a space in a group. `"2026-11-11　"` is said not to "begin with a date such as 2026-11-11", which is hard to act on. A no-break space does the same.
+
+These take long, on a machine with four cores, and give no warning:
+
+18. **Many samples just under the warning's threshold.** Take 60 products with four stacking promotions each, three shop-wide coupons and 22 daily sales, so that a sample of four products has 20 open at most. 16 such samples took 48 s. 160 were stopped after 5½ minutes, and at that rate need 8.
+19. **`--top-up` with many promotions, even if few are open together.** README.md calls thousands quick, which held without the option. 60 products under 2,000 shop-wide sales that never overlap took 2 s plain, and 171 s with `--top-up 6` (3 s for 100 sales, and 21 s for 500). With four one-day sales for each product, `--top-up 2` took 4 s for 500 products and 34 s for 1,000, so twice the products can take eight times as long.
