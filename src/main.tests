@@ -1149,3 +1149,93 @@ test "another product's basket still gets its warning, unless the id is refused"
       == "overlaps: there's no product \"soap\"\n"
   })
 }
+
+const fifteen_off = `"discount": {"off_each": 15}`
+
+fn sale(id: Str, starts: Str, ends: Str, terms: Str = fifteen_off) -> Text {
+  "\{\"id\": \"{id}\", \"kind\": \"flash\", \"starts\": \"{starts}\", \"ends\": \"{ends}\", "
+    + "{terms}}"
+}
+
+// One sale of ¥15 off keeps the serum above its floor, and two together breach it.
+fn serum_with(promotions: [Text], best_deals: Str = "") -> Text {
+  festival = `
+    {"products": [{"id": "serum", "price": 100, "floor": 80}],
+     "baskets": [{"id": "serum alone", "items": {"serum": 1}}],
+     "promotions": [PROMOTIONS],
+     "best_deals": [DEALS]}
+    `
+  festival.replace("PROMOTIONS", promotions.join(", ")).replace("DEALS", best_deals)
+}
+
+fn expect_refusal(festival: Str, message: Str) {
+  expect_run("", festival, CommandResult {
+    exit_code: 2,
+    stderr: "overlaps: festival: {message}\n",
+  })
+}
+
+// Read as an offset, either ending stops on the 11th, and hides what happens on the 12th.
+test "a range of dates, or an ending two days later, isn't read as an offset" with scenarios {
+  ends = each("2026-11-10 -1112", "2026-11-11 02:00+2")
+  second = sale("second", "2026-11-12", "2026-11-12")
+  deal =
+    `{"id": "low", "basket": "serum alone", "price": 90, "starts": "2026-11-10", "ends": "END"}`
+  (festival, entry) = each(
+    (serum_with([sale("first", "2026-11-10", ends), second]), `promotion "first"`),
+    (serum_with([second], deal.replace("END", ends)), `best deal "low"`),
+  )
+  advice = "may be a range or mean the next day: write one time, and an offset as UTC-5"
+  expect_refusal(festival, "{entry}: \"{ends}\" {advice}")
+}
+
+test "offsets that aren't schedule notation are applied" with scenarios {
+  festival = serum_with([
+    sale("first", "2026-11-10 20:00+8", "2026-11-10 UTC-0330"),
+    sale("second", "2026-11-11 +02:00", "2026-11-11 20:00+02"),
+    sale(
+      "third",
+      "2026-11-11 02:00 UTC+2",
+      "2026-11-11 10:00-1200",
+      `"discount": {"percent_off": 1}`,
+    ),
+  ])
+  expected = """
+    Times are Beijing time (+08:00). A period stops as its "until" second begins.
+
+    PRICE TIMELINES
+
+    serum alone: 1 × serum, list price ¥100.00
+      from                 until                lowest  combination
+      2026-11-10 20:00:00  2026-11-11 06:00:00  ¥85.00  first
+      2026-11-11 06:00:00  2026-11-11 08:00:00  ¥70.00  first + second
+      2026-11-11 08:00:00  2026-11-11 11:30:00  ¥69.30  first + second + third
+      2026-11-11 11:30:00  2026-11-12 02:00:00  ¥84.15  second + third
+      2026-11-12 02:00:00  2026-11-12 06:00:00  ¥99.00  third
+
+    BREACHES OF THE FLOOR
+
+    2026-11-11 06:00:00 until 2026-11-11 08:00:00 (2 h)
+      In "serum alone", 1 × serum costs ¥70.00, which is ¥10.00 below its floor of ¥80.00.
+      after         discount         1 × serum    total
+      (list price)                     ¥100.00  ¥100.00
+      first         ¥15.00 off each     ¥85.00   ¥85.00
+      second        ¥15.00 off each     ¥70.00   ¥70.00
+
+    2026-11-11 08:00:00 until 2026-11-11 11:30:00 (3 h 30 min)
+      In "serum alone", 1 × serum costs ¥69.30, which is ¥10.70 below its floor of ¥80.00.
+      after         discount         1 × serum    total
+      (list price)                     ¥100.00  ¥100.00
+      first         ¥15.00 off each     ¥85.00   ¥85.00
+      second        ¥15.00 off each     ¥70.00   ¥70.00
+      third         1% off              ¥69.30   ¥69.30
+
+    BEST DEALS THAT ARE BEATEN
+
+    None.
+
+    Found 2 breaches, and 0 periods in which a best deal is beaten.
+
+    """
+  expect_run("", festival, CommandResult { exit_code: 1, stdout: expected })
+}
