@@ -142,9 +142,28 @@ test "a range of days is refused" {
   expect parse("{each_form(2026, 11, 1)}{each_dash()}{each(2..31)}", :start) fails _
 }
 
-test "a time that's marked as the next day's is refused" {
-  clock = each("2:00", "02:00", "02:00:00")
-  expect parse("{singles_day()} {clock}{each("+1", " +1", "(+1)")}", :end) fails _
+test "a range from a date to any month and day is refused" (until: time.Date) {
+  end = "{until.month.zero_pad(each(1, 2))}{each("", "-", "/", ".")}{until.day.zero_pad(2)}"
+  expect parse("{singles_day()}{each_dash()}{end}", :end) fails _
+}
+
+test "a range from a date to any time of day is refused" (until: MinuteOfDay) {
+  end = each_clock(until).replace(":", each(":", ""))
+  expect parse("{singles_day()}{each_dash()}{end}", :end) fails _
+}
+
+test "a time that's marked as up to a week later is refused" {
+  clock = each(" ", " 2:00", " 02:00", " 02:00:00", " 24:00", "T02:00")
+  mark = each("+N", " +N", "(+N)").replace("N", "{each(1..8)}")
+  expect parse("{singles_day()}{clock}{mark}", each(Edge.all)) fails _
+}
+
+test "whole hours east can be stated in ways that don't count days" {
+  hours = each(0..15)
+  var offsets: List<Text> = ["UTC+{hours}", "GMT+{hours}", "+{hours.zero_pad(2)}", "+{hours}:00"]
+  if hours == 0 or hours >= 8 { offsets.push("+{hours}") }
+  expect parse("1970-01-01{each(" ", " 00:00", "T00:00:00 ")}{each(offsets)}", :start)
+    == -hours * 3_600
 }
 
 test "every offset can be stated in ways that have no other meaning" (offset: OffsetMinutes) {

@@ -55,13 +55,14 @@ fn Reader.clock(edit self, edge: Edge) -> Int? {
   if edge == :end and seconds == 59 { hours * 3_600 + (minutes + 1) * 60 } else { total }
 }
 
-fn Reader.offset(edit self, may_be_range: Bool) -> Int? {
+fn Reader.offset(edit self, has_clock: Bool, may_be_range: Bool) -> Int? {
   if @rest.is_empty() { return 8 * 3_600 }
-  if @rest == "+1" { return none }
+  if @rest is "+1" | "+2" | "+3" | "+4" | "+5" | "+6" | "+7" { return none }
   if @skip("Z") { return 0 }
   is_named = @skip("UTC") or @skip("GMT")
   if is_named and @rest.is_empty() { return 0 }
   sign = if @skip("+") { 1 } else if @skip("-") { -1 } else { return none }
+  if sign < 0 and not has_clock and not is_named { return none }
   if sign < 0 and may_be_range and not is_named and @digit_count() <= 2 { return none }
   (hours, minutes) = match @number([4]) {
     some(both) => (both / 100, both % 100)
@@ -93,7 +94,7 @@ fn model_parse(text: Str, edge: Edge) -> Int? {
   has_seconds = size_before - reader.rest.size > "00:00".size
 
   reader.skip_blanks()
-  offset = try reader.offset(may_be_range: not has_t and not has_seconds)
+  offset = try reader.offset(has_clock, may_be_range: not has_t and not has_seconds)
   if reader.rest.is_empty() {
     date.start_of_day().seconds() + since_midnight - offset
   } else {
@@ -122,14 +123,24 @@ fn each_date() -> Text {
 }
 
 test "a time with one slip is read as it's written, or refused" {
-  text = each_date()
-    + each("", " -1200", " UTC+9", "T24:00Z", " 9:59:59+1400", " 20:30:00 -03:30", "T20:30-03")
+  text = each_date() + each(
+    "",
+    " UTC-1200",
+    " +1200",
+    " UTC+9",
+    " 2:00+8",
+    " 10:00-1200",
+    "T24:00Z",
+    " 9:59:59+1400",
+    " 20:30:00 -03:30",
+    "T20:30-03",
+  )
   expect model_parse(text, :end) is not none
   check_slips(text)
 }
 
-test "a range or a next day with one slip is read as it's written, or refused" {
-  text = each_date() + each(" -12", " 20:30 -03:30", " 2:00+1")
+test "a range or a later day with one slip is read as it's written, or refused" {
+  text = each_date() + each(" -12", " -1200", " +2", " 20:30 -03:30", " 2:00+1", "T2:00:00+7")
   expect model_parse(text, :end) is none
   check_slips(text)
 }
