@@ -17,6 +17,7 @@
 11. Raising `--top-up` never raises a product's lowest price per unit, or drops a second from its times.
 12. With `--product`, every timeline, row and finding that's shown has the same prices, times and combination as in the full report.
 13. With `--product`, none of these is left out: the timelines and beaten best deals of the baskets that hold the product, the breaches of its own floor, and with `--top-up` its row and its worst breach.
+14. Unless `UTC` or `GMT` comes before the sign, a minus after a date alone is never read as an offset, and nor is exactly `+1` to `+7`.
 
 ## Other rules
 - Discounts apply in one order: presales, then flash discounts, then coupons, and within a kind as they're listed. Other orders aren't tried.

@@ -37,7 +37,11 @@ Spell a group the same way in every file. Two names that differ only in the case
 - A date is `2026-11-11`, `2026/11/11`, `2026.11.11` or `2026年11月11日`. A time of day such as `20:00` or `20:00:30` may follow, after a space or a `T`, or straight after `日`.
 - `24:00` is the midnight that ends the day. A date alone starts at 00:00 and ends at 24:00.
 - An offset may come last, as in `Z`, `+09:00`, `-0330` or `UTC+9`. After a date alone it needs a space. Without one, it's Beijing time (+08:00), which the report always uses.
-- An offset that could mean something else is refused: `20:00-02:00` and `11日 -12` look like ranges, and `02:00+1` like the next day. Write `UTC-2` or `UTC+1`. After a `T` or seconds, as in `20:00:00-02:00`, a minus is always an offset.
+- These offsets could mean something else, so they're refused unless `UTC` or `GMT` comes before the sign, as in `UTC-2` or `UTC+1`:
+  - Any with a minus after a date alone, even `2026-11-10 -0330`, since `2026-11-10 -1112` and `11日 -12` look like ranges.
+  - One with a minus that looks like a range of hours, as in `20:00-02:00` or `20:00-2`. With four digits (`20:00-0200`), or after a `T` or seconds (`20:00:00-02:00`), it's an offset.
+  - Exactly `+1` to `+7`, after a date or any time of day, since `02:00+2` looks like two days later. `+8`, `+02` and `+2:00` are offsets.
+- **Other notation may still be taken for an offset.** `10:00-1200` and `10:00:00-12:00` are 10:00 at UTC−12, and not a range, and `02:00+8` isn't eight days later.
 - A window includes its start and stops at its end, so one that ends at 20:00 doesn't overlap one that starts then.
 - An ending written with 59 seconds includes that second, at any hour and minute and with any offset. So `21:59:59` stops as 22:00:00 begins, which the report shows as its "until", and a window that starts and ends at `23:59:59` lasts one second. An ending of `23:59` still stops at 23:59:00.
 

@@ -54,7 +54,7 @@ pub fn parse(text: Str, edge: Edge) -> Second {
 
   offset = read_offset(ending.trim())
   is_timestamp = after_date.starts_with("T") or (clock else "").count(":") == 2
-  if has_other_meaning(ending.trim(), is_timestamp) { fail TimeError.unclear_offset }
+  if has_other_meaning(ending.trim(), clock is none, is_timestamp) { fail TimeError.unclear_offset }
   midnight + since_midnight - offset
 }
 
@@ -114,12 +114,13 @@ fn read_offset(text: Str) -> Int {
   -read_distance(signed.strip_prefix("-") else fail TimeError.bad_offset)
 }
 
-// In a schedule, 02:00+1 is on the next day, and 20:00-02:00 and 11日 -12 are ranges. But -0200 is
-// no end of a range, and nor is what follows a timestamp, with its T or its seconds.
-fn has_other_meaning(offset: Str, is_timestamp: Bool) -> Bool {
-  if offset == "+1" { return true }
+// In a schedule, 02:00+2 is two days later, and 20:00-02:00, 11日 -12 and 11-10 -1112 are ranges.
+// But -0200 is no end of a range of hours, and nor is what follows a timestamp, with its T or its
+// seconds. +8 is left as an offset, since it's Beijing's own.
+fn has_other_meaning(offset: Str, is_date_alone: Bool, is_timestamp: Bool) -> Bool {
+  if offset.bytes is ['+', '1'..='7'] { return true }
   distance = offset.strip_prefix("-") else return false
-  not is_timestamp and distance.bytes.skip(0, digits) != 4
+  is_date_alone or (not is_timestamp and distance.bytes.skip(0, digits) != 4)
 }
 
 // Reads an offset without its sign, as in 8, 08, 0800 or 08:00.

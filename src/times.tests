@@ -61,9 +61,9 @@ test "a date alone covers all of that day" {
 test "an offset after a date alone needs a space" {
   date = singles_day()
   (offset, end) = each(
-    ("-1200", "2026-11-12 20:00:00"),
+    ("UTC-1200", "2026-11-12 20:00:00"),
     ("+09:00", "2026-11-11 23:00:00"),
-    ("-0330", "2026-11-12 11:30:00"),
+    ("GMT-0330", "2026-11-12 11:30:00"),
     ("Z", "2026-11-12 08:00:00"),
     ("GMT", "2026-11-12 08:00:00"),
     ("UTC+9", "2026-11-11 23:00:00"),
@@ -84,9 +84,10 @@ test "a stated offset is applied" {
 
 test "an offset that could be the end of a range is refused" {
   date = singles_day()
-  expect parse("{date} {each("-12", "00:00-00:00", "00:00-03:30")}", :end) fails :unclear_offset
-  expect parse("{date}-12", each(Edge.all)) fails :bad_date
-  expect parse("{date}T-12", :end) fails :bad_offset
+  west = each("-12", "-1200", "-0330", "-03:30", "-0000")
+  expect parse("{date} {each(west, "00:00-00:00", "00:00-03:30")}", :end) fails :unclear_offset
+  expect parse("{date}{west}", each(Edge.all)) fails :bad_date
+  expect parse("{date}T{west}", :end) fails :bad_offset
 }
 
 test "a time that glibc would move or misread is refused" {
@@ -175,7 +176,7 @@ test "every offset can be stated in ways that have no other meaning" (offset: Of
     " 00:00:00{sign}{hours}:{minutes}",
     "T00:00{sign}{hours}:{minutes}",
     " GMT{sign}{hours}:{minutes}",
-    " {sign}{hours}{minutes}",
+    " {if offset < 0 { "UTC" } else { "" }}{sign}{hours}{minutes}",
   )
   expect parse("{each_form(1970, 1, 1)}{ending}", :start) == -offset * 60
 }
