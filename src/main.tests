@@ -1239,3 +1239,12 @@ test "offsets that aren't schedule notation are applied" with scenarios {
     """
   expect_run("", festival, CommandResult { exit_code: 1, stdout: expected })
 }
+
+// Read as a quarter of one percent, it costs ¥99.75, while shoppers pay ¥75.
+test "a percentage that's written as a fraction is refused" with scenarios {
+  terms = `"discount": {"percent_off": 0.25}`
+  expect_refusal(
+    serum_with([sale("first", "2026-11-11", "2026-11-11", terms)]),
+    `"promotions[0].discount.percent_off": looks like a fraction: write 25 for 25%`,
+  )
+}
