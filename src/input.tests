@@ -62,6 +62,39 @@ test "each kind of discount is read" {
   expect discount_of(`"off_every": {"spend": 300, "off": 50}`) == :off_every(30_000, 5_000)
 }
 
+fn refusal_of_percent(number: Str) -> Text {
+  refusal_with(`"off_each": 30`, "\"percent_off\": {number}")
+    .trim_prefix(`2.json: "promotions[0].discount.percent_off": `)
+}
+
+const fraction_refusal = "looks like a fraction: write 25 for 25%"
+
+type PartialPoints = Int where 0 < it < 10_000  // in hundredths of a percent
+
+test "any percentage that's exported as a fraction is refused" (points: PartialPoints) {
+  fraction = "0.{points.zero_pad(4)}"
+  number =
+    each(fraction, " {fraction}\n", "\"{fraction}\"", "{points}e-4", "{fraction}0000000000004")
+  expect refusal_of_percent(number) == fraction_refusal
+}
+
+test "a percentage of 0, or from 1 to 100, is read exactly, and one between is refused" {
+  for points in 0..=10_000 {
+    if 0 < points < 100 {
+      expect refusal_of_percent(decimal(points)) == fraction_refusal
+    } else {
+      expect discount_of("\"percent_off\": {decimal(points)}") == :percent_off(points)
+    }
+  }
+}
+
+test "another mistake in a percentage isn't called a fraction, and nor is an amount" {
+  expect refusal_of_percent(each("-0.25", "-1", "100.01")) == "must be from 0 to 100"
+  expect refusal_of_percent(each("1.001", "-0.125")) == "must have at most 2 digits after the point"
+  expect refusal_of_percent("[0.25]") == "must be a number"
+  expect refusal_with("0.07", "0.075").ends_with("must have at most 2 digits after the point")
+}
+
 test "entries that don't fit together are refused by name" {
   expect refusal([shop, sale, shop]) == `3.json: product "serum": is listed twice`
   expect refusal([shop, sale, sale]) == `3.json: promotion "sale": is listed twice`
