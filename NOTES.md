@@ -18,6 +18,7 @@
 12. With `--product`, every timeline, row and finding that's shown has the same prices, times and combination as in the full report.
 13. With `--product`, none of these is left out: the timelines and beaten best deals of the baskets that hold the product, the breaches of its own floor, and with `--top-up` its row and its worst breach.
 14. Unless `UTC` or `GMT` comes before the sign, a minus after a date alone is never read as an offset, and nor is exactly `+1` to `+7`.
+15. A percentage above 0 and below 1 is refused.
 
 ## Other rules
 - Discounts apply in one order: presales, then flash discounts, then coupons, and within a kind as they're listed. Other orders aren't tried.

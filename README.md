@@ -58,7 +58,9 @@ Presales apply first, then flash discounts, then coupons. Within a kind they app
 | `{"off_total": 20}` | Takes ¥20 off once |
 | `{"off_every": {"spend": 300, "off": 50}}` | Takes ¥50 off for every whole ¥300 (每满300减50) |
 
-The last two are shared among the covered lines by price. Going through the basket in order, the lines so far get `discount × their price ÷ the price of all covered lines`, rounded down. Nothing goes below ¥0.
+A percentage is 0, or from 1 to 100. One above 0 and below 1 is refused, since a spreadsheet exports 25% as `0.25`. **`8.5` is still 8.5% off, and not 8.5折,** for which write `15`.
+
+`off_total` and `off_every` are shared among the covered lines by price. Going through the basket in order, the lines so far get `discount × their price ÷ the price of all covered lines`, rounded down. Nothing goes below ¥0.
 
 Every permitted combination is tried, so each further promotion that stacks on the same basket at the same moment doubles the time: 24 take about a second, and 30 about a minute. That is paid for each basket, and again whenever one of its promotions opens or closes. So a gift set of 10 products, each with its own presale and flash discount, takes half a minute over a festival with 22 daily sales. Exclusive groups cut that down, but 200 promotions in four groups still take 2 seconds if they're all open at once. Thousands are quick if few are open together, but each added basket costs as much as a sample: 1,000 products under 2,000 shop-wide sales take 40 seconds and 4 GB, for a report of four million lines.
 

@@ -14,7 +14,10 @@ pub data InputError { message: Text }
 type Name = Text where is_printable_name(it), "can't be blank or have control characters"
 type Yuan = Decimal(2) where it >= 0, "can't be negative"
 type PositiveYuan = Decimal(2) where it > 0, "must be above 0"
-type Percent = Decimal(2) where 0 <= it <= 100, "must be from 0 to 100"
+
+type Percent = Decimal(2)
+  where 0 <= it <= 100, "must be from 0 to 100",
+    it == 0 or it >= 1, "looks like a fraction: write 25 for 25%"
 
 data FileJson is Json {
   products: List<ProductJson> = [],
@@ -102,7 +105,22 @@ pub fn read(sources: [Source], top_up: MostUnits? = none) -> Festival {
 fn problem(message: Str) -> InputError { InputError { message } }
 
 fn decode(source: Source) -> FileJson {
-  json.decode_strict<FileJson>(source.contents) catch e { fail problem("{source.name}: {e}") }
+  json.decode_strict<FileJson>(source.contents) catch e {
+    if is_about_fraction(e, source.contents) {
+      fail problem("{source.name}: \"{e.path}\": looks like a fraction: write 25 for 25%")
+    }
+
+    fail problem("{source.name}: {e}")
+  }
+}
+
+// A spreadsheet exports 12.5% as 0.125. That's refused for its third decimal before Percent's rules
+// see it, but needs the same advice as 0.25.
+fn is_about_fraction(error: json.Error, contents: [u8]) -> Bool {
+  if not error.path.ends_with(".discount.percent_off") { return false }
+  rest = contents[(error.offset else return false)..]
+  size = rest.find_where(byte => byte is ',' | '}') else rest.size
+  rest[..size].trim().trim_chars("\"").to_float() is some(number) and 0.0 < number < 1.0
 }
 
 // Says which entry of which file a failure is about.

@@ -78,6 +78,12 @@ test "any percentage that's exported as a fraction is refused" (points: PartialP
   expect refusal_of_percent(number) == fraction_refusal
 }
 
+test "a fraction is found after a byte order mark, and before a second mistake" {
+  discount = `"percent_off": 0.125` + each("", `, "off_total": 5`)
+  file = each("", "\u{feff}") + sale.replace(`"off_each": 30`, discount)
+  expect refusal([shop, file]).ends_with(fraction_refusal)
+}
+
 test "a percentage of 0, or from 1 to 100, is read exactly, and one between is refused" {
   for points in 0..=10_000 {
     if 0 < points < 100 {
@@ -280,5 +286,9 @@ fn halves(list: Str, entries: [Text]) -> List<Text> {
 
 test "a festival that's spread over several files is read back whole, and in order" (seed: u64) {
   festival = some_festival(seed)
-  expect read_texts(files_of(festival).map(text => text[..])) == festival
+  files = files_of(festival)
+  texts = files.map(text => text[..])
+  has_fraction = festival.promotions.any(promotion => promotion.discount is :percent_off(1..=99))
+  expect refusal(texts).ends_with(fraction_refusal) == has_fraction
+  if not has_fraction { expect read_texts(texts) == festival }
 }
