@@ -1248,3 +1248,64 @@ test "a percentage that's written as a fraction is refused" with scenarios {
     `"promotions[0].discount.percent_off": looks like a fraction: write 25 for 25%`,
   )
 }
+
+test "full-width and no-break spaces in a time are read as spaces" with scenarios {
+  sales_with_spaces: List<Text> = [
+    sale("first", "2026-11-11\u{3000}", "\u{a0}2026-11-11\u{a0}20:00:01"),
+    sale("second", "2026年\u{3000}11月11日\u{3000}20:00", "2026-11-11 23:00\u{a0}+09:00\u{3000}"),
+  ]
+  deal = `
+    {"id": "lowest", "basket": "serum alone", "price": 85,
+     "starts": "\u30002026-11-11", "ends": "2026-11-11\u00a0"}
+    `
+  expected = """
+    Times are Beijing time (+08:00). A period stops as its "until" second begins.
+
+    PRICE TIMELINES
+
+    serum alone: 1 × serum, list price ¥100.00
+      from                 until                 lowest  combination
+      2026-11-11 00:00:00  2026-11-11 20:00:00   ¥85.00  first
+      2026-11-11 20:00:00  2026-11-11 20:00:01   ¥70.00  first + second
+      2026-11-11 20:00:01  2026-11-11 22:00:00   ¥85.00  second
+      2026-11-11 22:00:00  2026-11-12 00:00:00  ¥100.00  (list price)
+
+    BREACHES OF THE FLOOR
+
+    2026-11-11 20:00:00 until 2026-11-11 20:00:01 (1 s)
+      In "serum alone", 1 × serum costs ¥70.00, which is ¥10.00 below its floor of ¥80.00.
+      after         discount         1 × serum    total
+      (list price)                     ¥100.00  ¥100.00
+      first         ¥15.00 off each     ¥85.00   ¥85.00
+      second        ¥15.00 off each     ¥70.00   ¥70.00
+
+    BEST DEALS THAT ARE BEATEN
+
+    2026-11-11 20:00:00 until 2026-11-11 20:00:01 (1 s)
+      "serum alone" costs ¥70.00, which is ¥15.00 below the ¥85.00 advertised as "lowest".
+      after         discount         1 × serum    total
+      (list price)                     ¥100.00  ¥100.00
+      first         ¥15.00 off each     ¥85.00   ¥85.00
+      second        ¥15.00 off each     ¥70.00   ¥70.00
+
+    Found 1 breach, and 1 period in which a best deal is beaten.
+
+    """
+  expect_run("", serum_with(sales_with_spaces, deal), CommandResult {
+    exit_code: 1,
+    stdout: expected,
+  })
+}
+
+// As two groups, the sales would be combined, and give a false breach.
+test "group names that differ only in a no-break space are refused" with scenarios {
+  festival = serum_with([
+    sale("first", "2026-11-11", "2026-11-11", "{fifteen_off}, \"groups\": [\"mall\"]"),
+    sale("second", "2026-11-11", "2026-11-11", "{fifteen_off}, \"groups\": [\"mall\u{a0}\"]"),
+  ])
+  expect_refusal(
+    festival,
+    "promotion \"second\": its group \"mall\u{a0}\" differs only in case or spaces from \"mall\" "
+      + "in promotion \"first\"",
+  )
+}
