@@ -176,6 +176,18 @@ test "group names that differ only in case or spaces are refused" {
       + "\"{first}\" in promotion \"p0\""
 }
 
+test "group names that differ in any kind of space, at any place, are refused" {
+  spaces = ["", " ", "\u{3000}", "\u{a0}", "\u{a0} \u{3000}"]
+  pattern = each("_mall", "ma_ll", "mall_", "_店铺_券_")
+  (first, second) = (pattern.replace("_", each(spaces)), pattern.replace("_", each(spaces)))
+  message = refusal_of_groups(["[\"{first}\"]", "[\"{second}\"]"])
+  if first == second {
+    expect message == "accepted"
+  } else {
+    expect message.contains("\"{second}\" differs only in case or spaces from \"{first}\"")
+  }
+}
+
 test "two spellings of a group are refused within one promotion" {
   expect refusal_of_groups([`["mall", "Mall"]`]).ends_with(`from "mall" in promotion "p0"`)
 }
