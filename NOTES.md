@@ -19,6 +19,7 @@
 13. With `--product`, none of these is left out: the timelines and beaten best deals of the baskets that hold the product, the breaches of its own floor, and with `--top-up` its row and its worst breach.
 14. Unless `UTC` or `GMT` comes before the sign, a minus after a date alone is never read as an offset, and nor is exactly `+1` to `+7`.
 15. A percentage above 0 and below 1 is refused.
+16. Swapping an ordinary space in a time for a full-width or no-break one changes neither the second that it means nor whether it's refused.
 
 ## Other rules
 - Discounts apply in one order: presales, then flash discounts, then coupons, and within a kind as they're listed. Other orders aren't tried.
@@ -38,9 +39,9 @@
 - Timelines run from the first start to the last end of any promotion or best deal.
 - A best deal that's above the list price is beaten by the list price.
 - An exclusive group holds for the whole basket, even if its promotions cover different products. A promotion may be in several groups.
-- Ids and groups are matched exactly, including case and spaces. Two group names that differ only in the case of A to Z, or in ordinary or full-width spaces, are refused. That holds even within one promotion, or for promotions that are never open together.
+- Ids and groups are matched exactly, including case and spaces. Two group names that differ only in the case of A to Z, or in ordinary, full-width or no-break spaces, are refused. That holds even within one promotion, or for promotions that are never open together.
 - The warning of a long run is for each basket, added ones too, that has more than 20 promotions open at one second. With `--top-up`, it's for each such sample, and then for the first such built basket by rank. It changes neither the report nor the exit code, even if it can't be written.
 - The first mistake in the input stops the run, with no report. That includes an unknown field or id, a repeated id or key, a floor above its price, an empty basket or product list, a window that doesn't end after it starts, a basket whose total overflows 64 bits, and files with no baskets or no promotions. With `--top-up` the files need products in place of baskets, and a built basket's total mustn't overflow either. That refusal names N units of the first product that's too dear.
 - A time is refused if its year hasn't four digits, its minutes or seconds haven't two, it isn't on the calendar (31 November, a 60th second), or it has a zone name such as CST or an offset beyond 14 hours.
-- Blanks are ignored around a time and before its month or day, as in `2026年 11月 11日`.
+- Blanks are ignored around a time and before its month or day, as in `2026年 11月 11日`. Those are tabs, line breaks, and ordinary, full-width and no-break spaces.
 - A presale has one window, which is when its price can be had. Deposits aren't followed from an earlier window.

@@ -31,10 +31,11 @@ Give it any number of JSON files in UTF-8, such as one for each team. Each may h
 
 Without `--top-up`, a product that's in no sample basket gets a basket of one unit alone, named as in `mask (in no basket)`. These follow the sample baskets, in the order of the products, and are checked like any other.
 
-Spell a group the same way in every file. Two names that differ only in the case of A to Z or in spaces, such as `mall` and `Mall `, are refused.
+Spell a group the same way in every file. Two names that differ only in the case of A to Z or in spaces, such as `mall` and `Mall `, are refused. That counts ordinary, full-width (U+3000) and no-break (U+00A0) spaces. **Other look-alikes still make different groups,** such as full-width letters or brackets, or zero-width characters.
 
 ### Times
 - A date is `2026-11-11`, `2026/11/11`, `2026.11.11` or `2026年11月11日`. A time of day such as `20:00` or `20:00:30` may follow, after a space or a `T`, or straight after `日`.
+- Anywhere in a time, a full-width or no-break space is read as an ordinary space would be there.
 - `24:00` is the midnight that ends the day. A date alone starts at 00:00 and ends at 24:00.
 - An offset may come last, as in `Z`, `+09:00`, `-0330` or `UTC+9`. After a date alone it needs a space. Without one, it's Beijing time (+08:00), which the report always uses.
 - These offsets could mean something else, so they're refused unless `UTC` or `GMT` comes before the sign, as in `UTC-2` or `UTC+1`:

@@ -5,6 +5,7 @@ import ./built { MostUnits }
 import ./discounts { Discount, Fen }
 import ./festival { Basket, BestDeal, Festival, Kind, Line, Product, Promotion, Quantity }
 import ./rules { is_checked, lists_its_products }
+import ./spaces
 import ./times
 import ./windows { Window }
 
@@ -189,10 +190,10 @@ fn add_promotion(edit festival: Festival, entry: PromotionJson) {
 }
 
 // Names that nearly match were meant as one group, but their promotions would be combined.
-// `first_uses` is keyed by the name in lower case, with no ordinary or full-width spaces.
+// `first_uses` is keyed by the name in lower case, with no spaces.
 fn check_groups(edit first_uses: Map<Text, GroupUse>, entry: PromotionJson) {
   for group in entry.groups {
-    key = group.replace(" ", "").replace("\u{3000}", "").lower_ascii()
+    key = spaces.normalize(group).replace(" ", "").lower_ascii()
     first = first_uses.get_or_insert(key, GroupUse { spelling: group, promotion_id: entry.id })
     if first.spelling != group {
       fail problem(

@@ -195,7 +195,8 @@ test "two spellings of a group are refused within one promotion" {
 test "group names that are the same, or differ in any other way, are accepted" {
   lists = each(
     [`["Mall ", "Mall "]`, `["Mall "]`],
-    [`["mall"]`, `["malls", "ma-ll", "ma_ll", "ｍall", "ma\u00a0ll"]`],
+    [`["mall"]`, `["malls", "ma-ll", "ma_ll", "ｍall", "ma\u200bll", "ma\u2009ll"]`],
+    [`["mall(1)"]`, `["mall（1）"]`],
     [`["é", "ｍ"]`, `["É", "Ｍ"]`],
   )
   expect refusal_of_groups(lists) == "accepted"

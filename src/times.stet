@@ -4,6 +4,7 @@
 // refuses 24:00 but accepts the year "26", and timegm ignores offsets and moves 31 November into
 // December.
 import ./libc { Fields, Libc }
+import ./spaces
 
 // Seconds since 1970 in UTC.
 pub type Second = Int
@@ -43,7 +44,8 @@ pub fn parse(text: Str, edge: Edge) -> Second {
         and result == date.0 + seconds - east + Int(edge == :end and seconds % 60 == 59))
   }
 
-  (midnight, after_date) = read_date(text.trim())
+  normalized = spaces.normalize(text)
+  (midnight, after_date) = read_date(normalized.trim())
   (clock, ending) = split_clock(after_date)
   since_midnight = match (clock, edge) {
     (some(written), :start) => read_clock(written)
