@@ -1309,3 +1309,10 @@ test "group names that differ only in a no-break space are refused" with scenari
       + "in promotion \"first\"",
   )
 }
+
+test "a time in the year 0000 is refused" with scenarios {
+  expect_refusal(
+    serum_with([sale("first", "0000-01-01 00:00+14", "2026-11-11")]),
+    `promotion "first": "0000-01-01 00:00+14" isn't on the calendar`,
+  )
+}
