@@ -7,7 +7,7 @@ fn as_end(text: Str) -> Text { beijing_text(parse(text, :end)) }
 // Runs the test once for each way of writing the date.
 fn each_form(year: Int, month: Int, day_of_month: Int) -> Text {
   (first, second, last) = each(("-", "-", ""), ("/", "/", ""), (".", ".", ""), ("年", "月", "日"))
-  "{year}{first}{month}{second}{day_of_month}{last}"
+  "{year.zero_pad(4)}{first}{month}{second}{day_of_month}{last}"
 }
 
 fn singles_day() -> Text { each_form(2026, 11, 11) }
@@ -200,6 +200,28 @@ test "glibc and Stet's own calendar agree" (
   expected = date.start_of_day().seconds() + clock.ms_since_midnight() / 1000 - offset * 60
   expect parse(text, :start) == expected
   expect parse(text, :end) == if clock.second == 59 { expected + 1 } else { expected }
+}
+
+test "any time that's written with the year 0000 is refused" (date: time.Date) {
+  ending = each("", " 00:00+14", " 24:00 UTC-14", "T12:00:59Z")
+  expect parse("{each_form(0, date.month, date.day)}{ending}", each(Edge.all)) fails :no_such_time
+}
+
+test "the year as it's written decides, wherever its offset takes it" {
+  expect parse("0000-12-31 24:00 UTC-14", :start) fails :no_such_time
+  expect as_start("0001-01-01 00:00+14") == "0000-12-31 18:00:00"
+  expect as_end("9999-12-31 UTC-14") == "10000-01-01 22:00:00"
+}
+
+test "every year is shown as it was written, or refused if it's 0000" {
+  for year in 0..=9_999 {
+    text = "{year.zero_pad(4)}-01-01 00:00:00"
+    if year == 0 {
+      expect as_start(text) fails :no_such_time
+    } else {
+      expect as_start(text) == text
+    }
+  }
 }
 
 test "any ending after a date is read or refused, without a panic" (ending: Text) {

@@ -27,6 +27,7 @@ fn Reader.number(edit self, lengths: [Int]) -> Int? {
 
 fn Reader.date(edit self) -> time.Date? {
   year = try @number([4])
+  if year == 0 { return none }
   for (first, second, last) in [
     ("-", "-", ""),
     ("/", "/", ""),
