@@ -42,6 +42,7 @@
 - Ids and groups are matched exactly, including case and spaces. Two group names that differ only in the case of A to Z, or in ordinary, full-width or no-break spaces, are refused. That holds even within one promotion, or for promotions that are never open together.
 - The warning of a long run is for each basket, added ones too, that has more than 20 promotions open at one second. With `--top-up`, it's for each such sample, and then for the first such built basket by rank. It changes neither the report nor the exit code, even if it can't be written.
 - The first mistake in the input stops the run, with no report. That includes an unknown field or id, a repeated id or key, a floor above its price, an empty basket or product list, a window that doesn't end after it starts, a basket whose total overflows 64 bits, and files with no baskets or no promotions. With `--top-up` the files need products in place of baskets, and a built basket's total mustn't overflow either. That refusal names N units of the first product that's too dear.
-- A time is refused if its year hasn't four digits, its minutes or seconds haven't two, it isn't on the calendar (31 November, a 60th second), or it has a zone name such as CST or an offset beyond 14 hours.
+- A time is refused if its year hasn't four digits or is 0000, its minutes or seconds haven't two, it isn't on the calendar (31 November, a 60th second), or it has a zone name such as CST or an offset beyond 14 hours.
+- Only the year as it's written is limited, so `0001-01-01 00:00+14` is read, and shown as `0000-12-31 18:00:00`.
 - Blanks are ignored around a time and before its month or day, as in `2026年 11月 11日`. Those are tabs, line breaks, and ordinary, full-width and no-break spaces.
 - A presale has one window, which is when its price can be had. Deposits aren't followed from an earlier window.

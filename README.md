@@ -34,7 +34,7 @@ Without `--top-up`, a product that's in no sample basket gets a basket of one un
 Spell a group the same way in every file. Two names that differ only in the case of A to Z or in spaces, such as `mall` and `Mall `, are refused. That counts ordinary, full-width (U+3000) and no-break (U+00A0) spaces. **Other look-alikes still make different groups,** such as full-width letters or brackets, or zero-width characters.
 
 ### Times
-- A date is `2026-11-11`, `2026/11/11`, `2026.11.11` or `2026年11月11日`. A time of day such as `20:00` or `20:00:30` may follow, after a space or a `T`, or straight after `日`.
+- A date is `2026-11-11`, `2026/11/11`, `2026.11.11` or `2026年11月11日`, in the years 0001 to 9999. A time of day such as `20:00` or `20:00:30` may follow, after a space or a `T`, or straight after `日`.
 - Anywhere in a time, a full-width or no-break space is read as an ordinary space would be there.
 - `24:00` is the midnight that ends the day. A date alone starts at 00:00 and ends at 24:00.
 - An offset may come last, as in `Z`, `+09:00`, `-0330` or `UTC+9`. After a date alone it needs a space. Without one, it's Beijing time (+08:00), which the report always uses.

@@ -77,6 +77,9 @@ fn read_date(text: Str) -> (Second, Str) {
     is_whole =
       rest.is_empty() or rest[0] is ' ' | 'T' or (format.ends_with("日") and rest[0].is_digit())
     if not is_whole { fail TimeError.bad_date }
+
+    // glibc has a year 0, from which an offset could reach a negative year.
+    if scanned.fields.year == 0 { fail TimeError.no_such_time }
     return (exact_seconds(scanned.fields), rest)
   }
 

@@ -197,6 +197,11 @@ test "glibc and Stet's own calendar agree" (
   sign = if offset < 0 { "-" } else { "+" }
   text = "{date}T{clock.hour.zero_pad(2)}:{clock.minute.zero_pad(2)}:{clock.second.zero_pad(2)}"
     + "{sign}{(offset.abs() / 60).zero_pad(2)}:{(offset.abs() % 60).zero_pad(2)}"
+  if date.year == 0 {
+    expect parse(text, each(Edge.all)) fails :no_such_time
+    return
+  }
+
   expected = date.start_of_day().seconds() + clock.ms_since_midnight() / 1000 - offset * 60
   expect parse(text, :start) == expected
   expect parse(text, :end) == if clock.second == 59 { expected + 1 } else { expected }
