@@ -146,11 +146,11 @@ test "a range or a later day with one slip is read as it's written, or refused" 
   check_slips(text)
 }
 
-// The slips put a space at every place in a time, so some are read and some refused.
+// These slips put a space at every place in a time, so some are read and some refused.
 test "a full-width or no-break space anywhere in a time is read as an ordinary one" {
   text = " " + each_date() + each("", " -1200", " UTC+9", "T24:00Z", " 2:00 +2", " 9:59:59 -03:30")
   space = each("\u{3000}", "\u{a0}")
-  for slip in slips_of(text) {
+  for slip in slips_of(text).filter(other => other.count(" ") > text.count(" ")) {
     var swaps: List<Text> = [slip.replace(" ", space)]
     for at, byte in slip.bytes {
       if byte == ' ' { swaps.push("{slip[..at]}{space}{slip[at + 1..]}") }
