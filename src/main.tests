@@ -1316,3 +1316,40 @@ test "a time in the year 0000 is refused" with scenarios {
     `promotion "first": "0000-01-01 00:00+14" isn't on the calendar`,
   )
 }
+
+fn unshown_notice(id: Str) -> Text {
+  "overlaps: nothing was found for \"{id}\", but the full report has findings: "
+    + "run without --product to see them\n"
+}
+
+test "a product's report that shows no finding says why it exits with 1" with scenarios {
+  festival = serum_with([
+    sale("first", "2026-11-11", "2026-11-11", "{fifteen_off}, \"products\": [\"serum\"]"),
+    sale("second", "2026-11-11", "2026-11-11"),
+  ]).replace(`"floor": 80}`, `"floor": 80}, {"id": "mask", "price": 100, "floor": 80}`)
+  expected = """
+    Times are Beijing time (+08:00). A period stops as its "until" second begins.
+
+    PRICE TIMELINES
+
+    mask (in no basket): 1 × mask, list price ¥100.00
+      from                 until                lowest  combination
+      2026-11-11 00:00:00  2026-11-12 00:00:00  ¥85.00  second
+
+    BREACHES OF THE FLOOR
+
+    None.
+
+    BEST DEALS THAT ARE BEATEN
+
+    None.
+
+    Found 0 breaches, and 0 periods in which a best deal is beaten.
+
+    """
+  expect_run("--product mask", festival, CommandResult {
+    exit_code: 1,
+    stdout: expected,
+    stderr: unshown_notice("mask"),
+  })
+}
