@@ -1353,3 +1353,27 @@ test "a product's report that shows no finding says why it exits with 1" with sc
     stderr: unshown_notice("mask"),
   })
 }
+
+test "exactly the runs that exit with 1 and show no finding say why" with scenarios {
+  floors = each(low_floors, [230, 50, 160], [200, 75, 160], [200, 50, 170], high_floors)
+  (options, id) = (each("", "--top-up 1"), each("serum", "mask", "口红"))
+  with_tool(() => {
+    write_file("festival", three_products(floors, each("", beaten_deals)))
+    full = run_command("{options} festival")
+    part = run_command("{options} --product {id} festival")
+    expect full.stderr.is_empty() and part.exit_code == full.exit_code
+
+    shows_nothing = part.stdout.contains("\nFound 0 ") and part.stdout.contains(", and 0 periods")
+    expect part.stderr
+      == if part.exit_code == 1 and shows_nothing { unshown_notice(id) } else { "" }
+  })
+}
+
+test "a product's report that can't be written doesn't say that nothing was found" with scenarios {
+  with_tool(() => {
+    write_file("festival", three_products([230, 50, 160]))
+    process = start_command("{each("", "--top-up 1")} --product mask festival")
+    process.close_output()
+    expect process.wait_for_exit(1m) == 3 and not process.stderr().contains("nothing was found")
+  })
+}
