@@ -1,7 +1,7 @@
 # Notes
 
 ## Open questions
-- Should `--product` exit with 0 when its own report is clear, but the full report has a finding? The ticket only says that a report with a finding exits with 1. A 0 beside another product's breach would break rule 7, and one beside any beaten best deal would break README.md's promise. So the exit code is the full report's, and a run can print `Found 0 breaches, and 0 periods…` and exit with 1. An exit code for one product would need both of those reworded.
+None.
 
 ## Rules that must always hold
 1. Promotions in the same exclusive group are never combined.
@@ -10,7 +10,7 @@
 4. No breach is missed: no permitted combination makes a checked basket, or a cosmetic in it, cheaper than the lowest price that was found.
 5. No discount raises a price or takes it below zero, and sharing out a coupon neither loses nor invents a fen.
 6. A time is read as its team wrote it, or refused. It's never moved to a nearby one. By an ending with 59 seconds, a team means the whole of that second.
-7. Exit code 0 means that every product was checked in at least one basket, and that none fell below its floor there at any second. That holds with `--product` too.
+7. Exit code 0 means that every product was checked in at least one basket, that none fell below its floor there at any second, and that no best deal was beaten. That holds with `--product` too.
 8. An ending written with 59 seconds covers that second, and never overlaps a window that starts at the next minute.
 9. With `--top-up`, no tried basket, at any second, gets a product for less per unit than its row shows, and a shopper can get that row's price by its combination.
 10. With `--top-up`, a second is in a product's listed times exactly when some tried basket can take it below its floor then.
@@ -20,6 +20,7 @@
 14. Unless `UTC` or `GMT` comes before the sign, a minus after a date alone is never read as an offset, and nor is exactly `+1` to `+7`.
 15. A percentage above 0 and below 1 is refused.
 16. Swapping an ordinary space in a time for a full-width or no-break one changes neither the second that it means nor whether it's refused.
+17. With `--product`, the exit code is the full report's. Exactly the runs that exit with 1 and show no finding say why, after the report. That changes neither the report nor the exit code, even if it can't be written.
 
 ## Other rules
 - Discounts apply in one order: presales, then flash discounts, then coupons, and within a kind as they're listed. Other orders aren't tried.

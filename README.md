@@ -101,7 +101,9 @@ The samples get the warning of a long run. After them, only the first built bask
 
 What's shown has the same prices, times, combinations and order as in the full report, and the last line counts only that. Everything is still read and checked, so the search takes as long, and the warnings are the same.
 
-**The exit code is the full report's,** so 0 still means that every product and best deal is clear. The run above shows no breach of the mask's floor, but the serum's is enough to make it exit with 1. For one product's verdict, read the last line.
+**The exit code is the full report's,** so 0 still means that every product and best deal is clear. The run above shows no breach of the mask's floor, but the serum's is enough to make it exit with 1. For one product's verdict, read the report's last line. A run that exits with 1 and shows no finding says why on standard error, after the report:
+
+    overlaps: nothing was found for "mask", but the full report has findings: run without --product to see them
 
 ## What's proved, and what's tested
 The proofs start from the festival as it was read, and end at the timelines, rows and findings that the report is given to print. **Reading and printing are only tested,** but for the few steps that are named below. The proofs cover the runs that finish.
@@ -130,15 +132,16 @@ With `--product`, these are proved:
 - The report is narrowed to the product with exactly that id. Without the option, nothing is left out.
 - It has all of the full report's timelines, rows and findings that belong to the product, and no others, unchanged and in the same order.
 - It misses no second at which a checked basket can take the product below its floor, or a sample that holds it can beat a best deal.
+- The step that explains the exit code runs exactly when the command exits with 1 and the product's part has no finding. It runs once, after the report is written.
 
 These are only tested:
-- Reading and printing times, which calls glibc's `strptime`, `timegm` and `gmtime_r` in a sandbox (src/libc.c). Reading is compared with a second calendar, and with a plain reader on mistyped times in every form of date. That a date is on the calendar is checked on every call. One step is proved: once a date, a time of day and an offset have been read, an ending with 59 seconds stops exactly one second later, and no other time of day is moved.
-- Reading the options and the files, and keeping the files in the order given. That includes accepting good input, and refusing mistakes such as group names that nearly match. Generated festivals are written out and read back.
+- Reading and printing times, which calls glibc's `strptime`, `timegm` and `gmtime_r` in a sandbox (src/libc.c). Reading is compared with a second calendar, and with a plain reader on mistyped times in every form of date. Refusing schedule notation and the year 0000, and reading each kind of space alike, are tested too. That a date is on the calendar is checked on every call. One step is proved: once a date, a time of day and an offset have been read, an ending with 59 seconds stops exactly one second later, and no other time of day is moved.
+- Reading the options and the files, and keeping the files in the order given. That includes accepting good input, and refusing mistakes such as group names that nearly match, or a percentage written as a fraction. Generated festivals are written out and read back.
 - The warning of a long run, and that the report and exit code are the same if it can't be written. Its count is compared with counting at every second. It's proved only that no warning comes before the input is accepted, or after the search has begun.
 - The names and order of the added baskets, and that each is added once.
 - Which of two equally cheap combinations is shown, that a finding is listed once and lasts as long as it can, and the order of findings that start together. The whole audit is compared with a model that prices every subset of the promotions at every second.
 - With `--top-up`: which basket and period are shown in a tie, the order of the rows, the built baskets' names, which one is warned of, and refusing one that costs too much. The rows and times are compared with the same model.
-- With `--product`: the message and exit code for an unknown, missing or repeated id, and the counts in the last line. What's shown is also compared with the same model.
+- With `--product`: the message and exit code for an unknown, missing or repeated id, the counts in the last line, the text of the line that explains the exit code, and that the report and exit code are the same if it can't be written. What's shown is also compared with the same model.
 - The rest of the report's text, including how amounts are written and tables laid out, and that it prints every timeline, period, finding, row and time. Each row of a finding's table is compared with that model.
 - That the command finishes without a panic, and when it exits with 2 or 3.
 

@@ -42,6 +42,19 @@ fn warn(messages: [Text]) {
   for message in messages { io.print_error("overlaps: {message}") }
 }
 
+fn explain_exit_code(product: Product) {
+  io.print_error(
+    "overlaps: nothing was found for \"{product.id}\", but the full report has findings: "
+      + "run without --product to see them"
+  )
+}
+
+// The part of the audit that's shown has no finding.
+spec fn showed_no_finding() -> Bool {
+  (last Audit.narrowed_to(_, _) returned shown and shown.breaches.size + shown.undercuts.size == 0)
+    or (last TopUpAudit.narrowed_to(_, _) returned by_product and not has_finding(by_product))
+}
+
 // It's the festival's product with exactly the option's id, or none without the option.
 spec fn is_chosen(chosen: Product?, options: Options, festival: Festival) -> Bool {
   id = options.product else return chosen is none
@@ -80,9 +93,14 @@ fn main() -> u8 {
   }
 
   // It only warns once the input is accepted, and before any combination is tried.
-  claim before io.print_error(_) {
+  claim before warn(_) {
     input.read(_, _) returned _ and Audit.of never called and TopUpAudit.of never called
   }
+
+  // Its only other remark explains an exit code of 1 beside no finding, once, after the report.
+  claim never uses io.print_error except [warn, explain_exit_code]
+  claim explain_exit_code.calls.size == Int(result == 1 and showed_no_finding())
+  claim before explain_exit_code(_) { io.write_stdout returned _ }
 
   // What it writes is the report of the audit of what it read, once that's been narrowed.
   claim before Audit.of(given) { last input.read(_, limit) returned given and limit is none }
@@ -117,19 +135,25 @@ fn main() -> u8 {
   }
 
   // Exit code 0 speaks for every product, so the audit is judged before it's narrowed.
-  (is_clear, text) = if options.top_up is some(most_units) {
+  (is_clear, looks_clear, text) = if options.top_up is some(most_units) {
     warn(warnings.of_top_ups(festival, most_units))
     findings = TopUpAudit.of(festival, most_units)
-    (findings.is_clear(), report.top_up_text(findings.narrowed_to(chosen)))
+    is_all_clear = findings.is_clear()
+    shown = findings.narrowed_to(chosen)
+    (is_all_clear, shown.is_clear(), report.top_up_text(shown))
   } else {
     warn(warnings.of(festival))
     findings = Audit.of(festival)
-    (findings.is_clear(), report.text(findings.narrowed_to(chosen)))
+    is_all_clear = findings.is_clear()
+    shown = findings.narrowed_to(chosen)
+    (is_all_clear, shown.is_clear(), report.text(shown))
   }
 
   io.write_stdout(text) catch e {
     return io.report(lost_output, "overlaps: the report is incomplete: {e}")
   }
 
-  if is_clear { 0 } else { found_problems }
+  if is_clear { return 0 }
+  if looks_clear and chosen is some(product) { explain_exit_code(product) }
+  found_problems
 }

@@ -1114,7 +1114,7 @@ test "a finding that isn't shown still exits with 1" with scenarios {
   with_tool(() => {
     write_file("festival", festival)
     result = run_command("{options} --product 口红 festival")
-    expect result.exit_code == 1 and result.stderr.is_empty()
+    expect result.exit_code == 1 and result.stderr == unshown_notice("口红")
     expect result.stdout.ends_with(
       "Found 0 {noun}, and 0 periods in which a best deal is beaten.\n"
     )
@@ -1143,8 +1143,9 @@ test "another product's basket still gets its warning, unless the id is refused"
     write_file("festival", three_products(low_floors))
     write_file("rivals", "\{\"promotions\": [{rival_sales("r", "口红", 19).join(", ")}]}")
     full = run_command("{options} festival rivals")
-    expect full.stderr.contains("has 21 promotions open")
-    expect run_command("{options} --product mask festival rivals").stderr == full.stderr
+    expect full.exit_code == 1 and full.stderr.contains("has 21 promotions open")
+    expect run_command("{options} --product mask festival rivals").stderr
+      == full.stderr + unshown_notice("mask")
     expect run_command("{options} --product soap festival rivals").stderr
       == "overlaps: there's no product \"soap\"\n"
   })

@@ -47,6 +47,26 @@ mv out expected
 expect_exit 1 env LC_ALL=C "$PROGRAM" --product 精华 early.json
 diff expected out
 
+# The line that explains the exit code comes after the report.
+echo '{"products": [{"id": "mask", "price": 300, "floor": 0}]}' > mask.json
+expect_exit 1 "$PROGRAM" --product mask early.json mask.json
+expect_text err 'nothing was found for "mask"'
+mv out expected
+cat expected err > both
+
+with_stderr() { eval '"$PROGRAM" --product mask early.json mask.json' "$1"; }
+
+expect_exit 1 with_stderr '2>&1'
+diff both out
+
+# It makes no difference if that line meets a full disk, a closed stream or a pipe with no reader.
+mkfifo pipe
+exec 3<> pipe 4> pipe 3<&-
+for redirection in '2> /dev/full' '2>&-' '2>&4'; do
+  expect_exit 1 with_stderr "$redirection"
+  diff expected out
+done
+
 expect_exit 2 "$PROGRAM" missing
 expect_text err 'no such file or folder'
 
