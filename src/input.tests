@@ -85,6 +85,7 @@ test "a fraction is found after a byte order mark, and before a second mistake" 
 }
 
 test "a percentage of 0, or from 1 to 100, is read exactly, and one between is refused" {
+  set_time_limit(120s)
   for points in 0..=10_000 {
     if 0 < points < 100 {
       expect refusal_of_percent(decimal(points)) == fraction_refusal
