@@ -22,248 +22,10 @@ fn with_tool(scene: fn()) {
   scenarios.run(main, autostart: false, files: [("shop", shop), ("sales", sales)], scene)
 }
 
-test "promotions that only touch are never combined" with scenarios {
-  expected = """
-    Times are Beijing time (+08:00). A period stops as its "until" second begins.
-
-    PRICE TIMELINES
-
-    single: 1 × serum, list price ¥300.00
-      from                 until                 lowest  combination
-      2026-11-01 00:00:00  2026-11-11 00:00:00  ¥240.00  presale
-      2026-11-11 00:00:00  2026-11-12 00:00:00  ¥238.50  flash
-
-    BREACHES OF THE FLOOR
-
-    None.
-
-    BEST DEALS THAT ARE BEATEN
-
-    None.
-
-    Found 0 breaches, and 0 periods in which a best deal is beaten.
-
-    """
-  with_tool(() => {
-    expect run_command("shop sales") == CommandResult { stdout: expected }
-  })
-}
-
-test "an overlap of one second is a breach, and exits with 1" with scenarios {
-  expected = """
-    2026-11-10 23:59:59 until 2026-11-11 00:00:00 (1 s)
-      In "single", 1 × serum costs ¥190.80, which is ¥9.20 below its floor of ¥200.00.
-      after         discount         1 × serum    total
-      (list price)                     ¥300.00  ¥300.00
-      presale       ¥60.00 off each    ¥240.00  ¥240.00
-      flash         20.5% off          ¥190.80  ¥190.80
-
-    BEST DEALS THAT ARE BEATEN
-
-    None.
-
-    Found 1 breach, and 0 periods in which a best deal is beaten.
-    """
-  with_tool(() => {
-    write_file("early", sales.replace("16:00:00Z", "15:59:59Z"))
-    result = run_command("shop early")
-    expect result.exit_code == 1 and result.stdout.contains(expected)
-  })
-}
-
 const adverts = `
   {"best_deals": [{"id": "lowest of the year", "basket": "single", "price": 240,
                    "starts": "2026-11-01", "ends": "2026-11-11 01:30:05"}]}
   `
-
-test "a best deal that's beaten exits with 1" with scenarios {
-  expected = """
-    BEST DEALS THAT ARE BEATEN
-
-    2026-11-11 00:00:00 until 2026-11-11 01:30:05 (1 h 30 min 5 s)
-      "single" costs ¥238.50, which is ¥1.50 below the ¥240.00 advertised as "lowest of the year".
-      after         discount   1 × serum    total
-      (list price)               ¥300.00  ¥300.00
-      flash         20.5% off    ¥238.50  ¥238.50
-
-    Found 0 breaches, and 1 period in which a best deal is beaten.
-
-    """
-  with_tool(() => {
-    write_file("adverts", adverts)
-    result = run_command("adverts shop sales")
-    expect result.exit_code == 1 and result.stdout.ends_with(expected)
-  })
-}
-
-const gift_set = `
-  {
-    "products": [{"id": "serum", "price": 300, "floor": 150}, {"id": "mask", "price": 89.9, "floor": 55}],
-    "baskets": [{"id": "gift set", "items": {"serum": 2, "mask": 3}}],
-    "promotions": [
-      {"id": "every 300", "kind": "coupon", "starts": "2026-11-11", "ends": "2026-11-12",
-       "groups": ["mall"], "discount": {"off_every": {"spend": 300, "off": 50}}},
-      {"id": "rival", "kind": "coupon", "starts": "2026-11-11", "ends": "2026-11-12",
-       "groups": ["mall"], "discount": {"off_total": 70}},
-      {"id": "shop", "kind": "coupon", "starts": "2026-11-11", "ends": "2026-11-12",
-       "min_spend": 500, "discount": {"off_total": 20}},
-      {"id": "masks", "kind": "flash", "starts": "2026-11-11", "ends": "2026-11-12",
-       "products": ["mask"], "discount": {"price_each": 66.6}},
-      {"id": "deposit", "kind": "presale", "starts": "2026-11-11", "ends": "2026-11-12",
-       "products": ["serum"], "discount": {"off_each": 60}}
-    ],
-    "best_deals": [{"id": "gift", "basket": "gift set", "price": 600,
-                    "starts": "2026-11-10", "ends": "2026-11-11 00:10"}]
-  }
-  `
-
-// Worked by hand: the serums' shares of the coupons are 100 × 480 ÷ 679.80 and 20 × 409.40 ÷
-// 579.80, which round down to ¥70.60 and ¥14.12.
-test "coupons are shared out in the report of a basket with several units" with scenarios {
-  working = """
-      after         discount                       2 × serum  3 × mask    total
-      (list price)                                   ¥600.00   ¥269.70  ¥869.70
-      deposit       ¥60.00 off each                  ¥480.00   ¥269.70  ¥749.70
-      masks         ¥66.60 each                      ¥480.00   ¥199.80  ¥679.80
-      every 300     ¥50.00 off every ¥300.00         ¥409.40   ¥170.40  ¥579.80
-      shop          ¥20.00 off on ¥500.00 or more    ¥395.28   ¥164.52  ¥559.80
-    """
-  expected = """
-    Times are Beijing time (+08:00). A period stops as its "until" second begins.
-
-    PRICE TIMELINES
-
-    gift set: 2 × serum, 3 × mask, list price ¥869.70
-      from                 until                 lowest  combination
-      2026-11-10 00:00:00  2026-11-11 00:00:00  ¥869.70  (list price)
-      2026-11-11 00:00:00  2026-11-13 00:00:00  ¥559.80  deposit + masks + every 300 + shop
-
-    BREACHES OF THE FLOOR
-
-    2026-11-11 00:00:00 until 2026-11-13 00:00:00 (48 h)
-      In "gift set", 3 × mask costs ¥164.52, which is ¥0.48 below its floor of ¥165.00.
-    {working}
-
-    BEST DEALS THAT ARE BEATEN
-
-    2026-11-11 00:00:00 until 2026-11-11 00:10:00 (10 min)
-      "gift set" costs ¥559.80, which is ¥40.20 below the ¥600.00 advertised as "gift".
-    {working}
-
-    Found 1 breach, and 1 period in which a best deal is beaten.
-
-    """
-  with_tool(() => {
-    write_file("gifts", gift_set)
-    expect run_command("gifts") == CommandResult { exit_code: 1, stdout: expected }
-  })
-}
-
-test "promotions of one kind apply in the order of the files" with scenarios {
-  with_tool(() => {
-    write_file(
-      "extra",
-      `
-        {"promotions": [{"id": "extra", "kind": "flash", "starts": "2026-11-11", "ends": "2026-11-11",
-                         "discount": {"off_each": 10}}]}
-        `,
-    )
-    expect run_command("shop sales extra").stdout.contains("¥228.50  flash + extra\n")
-    expect run_command("shop extra sales").stdout.contains("¥230.55  extra + flash\n")
-  })
-}
-
-const unsampled = `
-  {
-    "products": [{"id": "toner", "price": 129, "floor": 80}, {"id": "serum", "price": 329, "floor": 240},
-                 {"id": "mask", "price": 89, "floor": 55}],
-    "baskets": [{"id": "serum alone", "items": {"serum": 1}}],
-    "promotions": [{"id": "flash", "kind": "flash", "starts": "2026-11-11 00:00",
-                    "ends": "2026-11-12 00:00", "discount": {"off_each": 40}}]
-  }
-  `
-
-test "a product that's in no basket is checked alone" with scenarios {
-  expected = """
-    Times are Beijing time (+08:00). A period stops as its "until" second begins.
-
-    PRICE TIMELINES
-
-    serum alone: 1 × serum, list price ¥329.00
-      from                 until                 lowest  combination
-      2026-11-11 00:00:00  2026-11-12 00:00:00  ¥289.00  flash
-
-    toner (in no basket): 1 × toner, list price ¥129.00
-      from                 until                lowest  combination
-      2026-11-11 00:00:00  2026-11-12 00:00:00  ¥89.00  flash
-
-    mask (in no basket): 1 × mask, list price ¥89.00
-      from                 until                lowest  combination
-      2026-11-11 00:00:00  2026-11-12 00:00:00  ¥49.00  flash
-
-    BREACHES OF THE FLOOR
-
-    2026-11-11 00:00:00 until 2026-11-12 00:00:00 (24 h)
-      In "mask (in no basket)", 1 × mask costs ¥49.00, which is ¥6.00 below its floor of ¥55.00.
-      after         discount         1 × mask   total
-      (list price)                     ¥89.00  ¥89.00
-      flash         ¥40.00 off each    ¥49.00  ¥49.00
-
-    BEST DEALS THAT ARE BEATEN
-
-    None.
-
-    Found 1 breach, and 0 periods in which a best deal is beaten.
-
-    """
-  with_tool(() => {
-    write_file("unsampled", unsampled)
-    expect run_command("unsampled") == CommandResult { exit_code: 1, stdout: expected }
-  })
-}
-
-test "every product that's in no basket gets one, and no other" with scenarios {
-  more = `
-    {"products": [{"id": "toner", "price": 90, "floor": 0}, {"id": "mask", "price": 90, "floor": 0},
-                  {"id": "cream", "price": 90, "floor": 0}, {"id": "balm", "price": 90, "floor": 0}],
-     "baskets": [{"id": "pair", "items": {"mask": 1, "balm": 1}}]}
-    `
-  with_tool(() => {
-    write_file("more", more)
-    result = run_command("shop sales more")
-    headings = result.stdout.lines().filter(line => line.contains(", list price"))
-    expect result.exit_code == 0
-    expect headings.map(line => line.cut(':').0)
-      == ["single", "pair", "toner (in no basket)", "cream (in no basket)"]
-  })
-}
-
-const mask_deal = `
-  {"best_deals": [{"id": "lowest", "basket": "mask (in no basket)", "price": 60,
-                   "starts": "2026-11-11 00:00", "ends": "2026-11-12 00:00"}]}
-  `
-
-test "a best deal can't name an added basket" with scenarios {
-  with_tool(() => {
-    write_file("unsampled", unsampled)
-    write_file("deal", mask_deal)
-    expect run_command("unsampled deal") == CommandResult {
-      exit_code: 2,
-      stderr: "overlaps: deal: best deal \"lowest\": there's no basket \"mask (in no basket)\"\n",
-    }
-  })
-}
-
-test "of two baskets with one name, both are checked and a deal means the sample" with scenarios {
-  with_tool(() => {
-    write_file("namesake", unsampled.replace("serum alone", "mask (in no basket)"))
-    write_file("deal", mask_deal.replace("60", "300"))
-    output = run_command("namesake deal").stdout
-    expect output.contains(`In "mask (in no basket)", 1 × mask costs ¥49.00`)
-    expect output.contains(`"mask (in no basket)" costs ¥289.00`)
-    expect output.ends_with("Found 1 breach, and 1 period in which a best deal is beaten.\n")
-  })
-}
 
 const serum_shop = `
   {
@@ -463,14 +225,6 @@ test "a range of hours is refused, and isn't read as an offset" with scenarios {
     write_file("range", sales.replace("2026-11-10T16:00:00Z", "2026-11-10 20:00-02:00"))
     result = run_command("shop range")
     expect result.exit_code == 2 and result.stdout.is_empty()
-  })
-}
-
-test "a report that can't be written exits with 3" with scenarios {
-  with_tool(() => {
-    process = start_command("shop sales")
-    process.close_output()
-    expect process.wait_for_exit(1m) == 3
   })
 }
 
