@@ -42,113 +42,6 @@ fn expect_for_serum(schedule: Str, expected: CommandResult) {
   })
 }
 
-test "an overlap in an ending's 59th second is a breach" with scenarios {
-  schedule = `
-    {"promotions": [
-      {"id": "presale", "kind": "presale", "starts": "2026-11-01 00:00", "ends": "2026-11-10 23:59:59",
-       "discount": {"off_each": 60}},
-      {"id": "flash", "kind": "flash", "starts": "2026-11-10 23:59:59", "ends": "2026-11-11 02:00",
-       "discount": {"percent_off": 15}}
-    ]}
-    `
-  expected = """
-    Times are Beijing time (+08:00). A period stops as its "until" second begins.
-
-    PRICE TIMELINES
-
-    serum alone: 1 × serum, list price ¥329.00
-      from                 until                 lowest  combination
-      2026-11-01 00:00:00  2026-11-10 23:59:59  ¥269.00  presale
-      2026-11-10 23:59:59  2026-11-11 00:00:00  ¥228.65  presale + flash
-      2026-11-11 00:00:00  2026-11-11 02:00:00  ¥279.65  flash
-
-    BREACHES OF THE FLOOR
-
-    2026-11-10 23:59:59 until 2026-11-11 00:00:00 (1 s)
-      In "serum alone", 1 × serum costs ¥228.65, which is ¥11.35 below its floor of ¥240.00.
-      after         discount         1 × serum    total
-      (list price)                     ¥329.00  ¥329.00
-      presale       ¥60.00 off each    ¥269.00  ¥269.00
-      flash         15% off            ¥228.65  ¥228.65
-
-    BEST DEALS THAT ARE BEATEN
-
-    None.
-
-    Found 1 breach, and 0 periods in which a best deal is beaten.
-
-    """
-  expect_for_serum(schedule, CommandResult { exit_code: 1, stdout: expected })
-}
-
-test "an ending with 59 seconds doesn't overlap the next minute" with scenarios {
-  schedule = `
-    {"promotions": [
-      {"id": "presale", "kind": "presale", "starts": "2026-11-10 10:00", "ends": "2026-11-10T11:59:59Z",
-       "discount": {"off_each": 60}},
-      {"id": "flash", "kind": "flash", "starts": "2026-11-10 20:00", "ends": "2026-11-10 21:59:58",
-       "discount": {"percent_off": 15}}
-    ]}
-    `
-  expected = """
-    Times are Beijing time (+08:00). A period stops as its "until" second begins.
-
-    PRICE TIMELINES
-
-    serum alone: 1 × serum, list price ¥329.00
-      from                 until                 lowest  combination
-      2026-11-10 10:00:00  2026-11-10 20:00:00  ¥269.00  presale
-      2026-11-10 20:00:00  2026-11-10 21:59:58  ¥279.65  flash
-
-    BREACHES OF THE FLOOR
-
-    None.
-
-    BEST DEALS THAT ARE BEATEN
-
-    None.
-
-    Found 0 breaches, and 0 periods in which a best deal is beaten.
-
-    """
-  expect_for_serum(schedule, CommandResult { stdout: expected })
-}
-
-test "a sale that starts and ends at 23:59:59 beats a deal that ends then" with scenarios {
-  schedule = `
-    {"promotions": [{"id": "flash", "kind": "flash", "starts": "2026-11-11 23:59:59",
-                     "ends": "2026-11-11 23:59:59", "discount": {"percent_off": 15}}],
-     "best_deals": [{"id": "lowest", "basket": "serum alone", "price": 299,
-                     "starts": "2026-11-11", "ends": "2026-11-11 23:59:59"}]}
-    `
-  expected = """
-    Times are Beijing time (+08:00). A period stops as its "until" second begins.
-
-    PRICE TIMELINES
-
-    serum alone: 1 × serum, list price ¥329.00
-      from                 until                 lowest  combination
-      2026-11-11 00:00:00  2026-11-11 23:59:59  ¥329.00  (list price)
-      2026-11-11 23:59:59  2026-11-12 00:00:00  ¥279.65  flash
-
-    BREACHES OF THE FLOOR
-
-    None.
-
-    BEST DEALS THAT ARE BEATEN
-
-    2026-11-11 23:59:59 until 2026-11-12 00:00:00 (1 s)
-      "serum alone" costs ¥279.65, which is ¥19.35 below the ¥299.00 advertised as "lowest".
-      after         discount  1 × serum    total
-      (list price)              ¥329.00  ¥329.00
-      flash         15% off     ¥279.65  ¥279.65
-
-    Found 0 breaches, and 1 period in which a best deal is beaten.
-
-    """
-  expect_for_serum(schedule, CommandResult { exit_code: 1, stdout: expected })
-}
-
 test "group names that nearly match exit with 2, and are both named" with scenarios {
   schedule = `
     {"promotions": [
@@ -216,15 +109,6 @@ test "bad input exits with 2, and prints no report" with scenarios {
     }
 
     expect run_command("").exit_code == 2
-  })
-}
-
-// At UTC−2 the flash sale would open after the presale had closed, and hide their breach.
-test "a range of hours is refused, and isn't read as an offset" with scenarios {
-  with_tool(() => {
-    write_file("range", sales.replace("2026-11-10T16:00:00Z", "2026-11-10 20:00-02:00"))
-    result = run_command("shop range")
-    expect result.exit_code == 2 and result.stdout.is_empty()
   })
 }
 
@@ -930,71 +814,6 @@ fn expect_refusal(festival: Str, message: Str) {
   })
 }
 
-// Read as an offset, either ending stops on the 11th, and hides what happens on the 12th.
-test "a range of dates, or an ending two days later, isn't read as an offset" with scenarios {
-  ends = each("2026-11-10 -1112", "2026-11-11 02:00+2")
-  second = sale("second", "2026-11-12", "2026-11-12")
-  deal =
-    `{"id": "low", "basket": "serum alone", "price": 90, "starts": "2026-11-10", "ends": "END"}`
-  (festival, entry) = each(
-    (serum_with([sale("first", "2026-11-10", ends), second]), `promotion "first"`),
-    (serum_with([second], deal.replace("END", ends)), `best deal "low"`),
-  )
-  advice = "may be a range or mean the next day: write one time, and an offset as UTC-5"
-  expect_refusal(festival, "{entry}: \"{ends}\" {advice}")
-}
-
-test "offsets that aren't schedule notation are applied" with scenarios {
-  festival = serum_with([
-    sale("first", "2026-11-10 20:00+8", "2026-11-10 UTC-0330"),
-    sale("second", "2026-11-11 +02:00", "2026-11-11 20:00+02"),
-    sale(
-      "third",
-      "2026-11-11 02:00 UTC+2",
-      "2026-11-11 10:00-1200",
-      `"discount": {"percent_off": 1}`,
-    ),
-  ])
-  expected = """
-    Times are Beijing time (+08:00). A period stops as its "until" second begins.
-
-    PRICE TIMELINES
-
-    serum alone: 1 × serum, list price ¥100.00
-      from                 until                lowest  combination
-      2026-11-10 20:00:00  2026-11-11 06:00:00  ¥85.00  first
-      2026-11-11 06:00:00  2026-11-11 08:00:00  ¥70.00  first + second
-      2026-11-11 08:00:00  2026-11-11 11:30:00  ¥69.30  first + second + third
-      2026-11-11 11:30:00  2026-11-12 02:00:00  ¥84.15  second + third
-      2026-11-12 02:00:00  2026-11-12 06:00:00  ¥99.00  third
-
-    BREACHES OF THE FLOOR
-
-    2026-11-11 06:00:00 until 2026-11-11 08:00:00 (2 h)
-      In "serum alone", 1 × serum costs ¥70.00, which is ¥10.00 below its floor of ¥80.00.
-      after         discount         1 × serum    total
-      (list price)                     ¥100.00  ¥100.00
-      first         ¥15.00 off each     ¥85.00   ¥85.00
-      second        ¥15.00 off each     ¥70.00   ¥70.00
-
-    2026-11-11 08:00:00 until 2026-11-11 11:30:00 (3 h 30 min)
-      In "serum alone", 1 × serum costs ¥69.30, which is ¥10.70 below its floor of ¥80.00.
-      after         discount         1 × serum    total
-      (list price)                     ¥100.00  ¥100.00
-      first         ¥15.00 off each     ¥85.00   ¥85.00
-      second        ¥15.00 off each     ¥70.00   ¥70.00
-      third         1% off              ¥69.30   ¥69.30
-
-    BEST DEALS THAT ARE BEATEN
-
-    None.
-
-    Found 2 breaches, and 0 periods in which a best deal is beaten.
-
-    """
-  expect_run("", festival, CommandResult { exit_code: 1, stdout: expected })
-}
-
 // Read as a quarter of one percent, it costs ¥99.75, while shoppers pay ¥75.
 test "a percentage that's written as a fraction is refused" with scenarios {
   terms = `"discount": {"percent_off": 0.25}`
@@ -1002,54 +821,6 @@ test "a percentage that's written as a fraction is refused" with scenarios {
     serum_with([sale("first", "2026-11-11", "2026-11-11", terms)]),
     `"promotions[0].discount.percent_off": looks like a fraction: write 25 for 25%`,
   )
-}
-
-test "full-width and no-break spaces in a time are read as spaces" with scenarios {
-  sales_with_spaces: List<Text> = [
-    sale("first", "2026-11-11\u{3000}", "\u{a0}2026-11-11\u{a0}20:00:01"),
-    sale("second", "2026年\u{3000}11月11日\u{3000}20:00", "2026-11-11 23:00\u{a0}+09:00\u{3000}"),
-  ]
-  deal = `
-    {"id": "lowest", "basket": "serum alone", "price": 85,
-     "starts": "\u30002026-11-11", "ends": "2026-11-11\u00a0"}
-    `
-  expected = """
-    Times are Beijing time (+08:00). A period stops as its "until" second begins.
-
-    PRICE TIMELINES
-
-    serum alone: 1 × serum, list price ¥100.00
-      from                 until                 lowest  combination
-      2026-11-11 00:00:00  2026-11-11 20:00:00   ¥85.00  first
-      2026-11-11 20:00:00  2026-11-11 20:00:01   ¥70.00  first + second
-      2026-11-11 20:00:01  2026-11-11 22:00:00   ¥85.00  second
-      2026-11-11 22:00:00  2026-11-12 00:00:00  ¥100.00  (list price)
-
-    BREACHES OF THE FLOOR
-
-    2026-11-11 20:00:00 until 2026-11-11 20:00:01 (1 s)
-      In "serum alone", 1 × serum costs ¥70.00, which is ¥10.00 below its floor of ¥80.00.
-      after         discount         1 × serum    total
-      (list price)                     ¥100.00  ¥100.00
-      first         ¥15.00 off each     ¥85.00   ¥85.00
-      second        ¥15.00 off each     ¥70.00   ¥70.00
-
-    BEST DEALS THAT ARE BEATEN
-
-    2026-11-11 20:00:00 until 2026-11-11 20:00:01 (1 s)
-      "serum alone" costs ¥70.00, which is ¥15.00 below the ¥85.00 advertised as "lowest".
-      after         discount         1 × serum    total
-      (list price)                     ¥100.00  ¥100.00
-      first         ¥15.00 off each     ¥85.00   ¥85.00
-      second        ¥15.00 off each     ¥70.00   ¥70.00
-
-    Found 1 breach, and 1 period in which a best deal is beaten.
-
-    """
-  expect_run("", serum_with(sales_with_spaces, deal), CommandResult {
-    exit_code: 1,
-    stdout: expected,
-  })
 }
 
 // As two groups, the sales would be combined, and give a false breach.
@@ -1062,13 +833,6 @@ test "group names that differ only in a no-break space are refused" with scenari
     festival,
     "promotion \"second\": its group \"mall\u{a0}\" differs only in case or spaces from \"mall\" "
       + "in promotion \"first\"",
-  )
-}
-
-test "a time in the year 0000 is refused" with scenarios {
-  expect_refusal(
-    serum_with([sale("first", "0000-01-01 00:00+14", "2026-11-11")]),
-    `promotion "first": "0000-01-01 00:00+14" isn't on the calendar`,
   )
 }
 

@@ -1,4 +1,5 @@
 // The input files that several topics share.
+import json { Json }
 
 // At the default prices, one sale of ¥15 off keeps the serum above its floor, and two breach it.
 pub fn serum_shop(price: Int = 100, floor: Int = 80) -> Text {
@@ -23,3 +24,20 @@ pub const adverts = `
   {"best_deals": [{"id": "lowest of the year", "basket": "serum alone", "price": 240,
                    "starts": "2026-11-01", "ends": "2026-11-11 01:30:05"}]}
   `
+
+// A promotion, for a test that only cares about a few of its fields.
+pub data Sale {
+  id: Text,
+  kind: Text = "flash",
+  starts: Text = "2026-11-11",
+  ends: Text = "2026-11-11",
+  discount: SaleDiscount = :off_each(15),
+  products: List<Text>? = none,
+  groups: List<Text> = [],
+}
+
+pub type SaleDiscount = off_each(Int) | percent_off(F64)
+
+data Schedule is Json { promotions: List<Sale> }
+
+pub fn schedule(promotions: [Sale]) -> Text { json.encode(Schedule { promotions }) }
