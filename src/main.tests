@@ -27,101 +27,6 @@ const adverts = `
                    "starts": "2026-11-01", "ends": "2026-11-11 01:30:05"}]}
   `
 
-const serum_shop = `
-  {
-    "products": [{"id": "serum", "price": 329, "floor": 240}],
-    "baskets": [{"id": "serum alone", "items": {"serum": 1}}]
-  }
-  `
-
-fn expect_for_serum(schedule: Str, expected: CommandResult) {
-  with_tool(() => {
-    write_file("serum", serum_shop)
-    write_file("schedule", schedule)
-    expect run_command("serum schedule") == expected
-  })
-}
-
-test "group names that nearly match exit with 2, and are both named" with scenarios {
-  schedule = `
-    {"promotions": [
-      {"id": "first", "kind": "coupon", "starts": "2026-11-11 00:00", "ends": "2026-11-12 00:00",
-       "discount": {"off_total": 50}, "groups": ["ONE"]},
-      {"id": "second", "kind": "coupon", "starts": "2026-11-11 00:00", "ends": "2026-11-12 00:00",
-       "discount": {"off_total": 45}, "groups": ["OTHER"]}
-    ]}
-    `
-  (one, other) = each(("mall", "Mall "), ("店铺券", "店铺\u{3000}券"))
-  message = "overlaps: schedule: promotion \"second\": its group \"{other}\" differs only in case "
-    + "or spaces from \"{one}\" in promotion \"first\"\n"
-  expect_for_serum(schedule.replace("ONE", one).replace("OTHER", other), CommandResult {
-    exit_code: 2,
-    stderr: message,
-  })
-}
-
-test "a basket with 21 promotions open gets a warning, and its report in full" with scenarios {
-  coupon = `
-    {"id": "cNUMBER", "kind": "coupon", "starts": "2026-11-11 CLOCK", "ends": "2026-11-12 00:00",
-     "discount": {"off_total": NUMBER}, "groups": ["shop"]}
-    `
-  coupons = List.filled_by(21, i => {
-    coupon.replace("NUMBER", "{i + 1}").replace("CLOCK", if i < 20 { "00:00" } else { "20:00" })
-  })
-
-  expected = """
-    Times are Beijing time (+08:00). A period stops as its "until" second begins.
-
-    PRICE TIMELINES
-
-    serum alone: 1 × serum, list price ¥329.00
-      from                 until                 lowest  combination
-      2026-11-11 00:00:00  2026-11-11 20:00:00  ¥309.00  c20
-      2026-11-11 20:00:00  2026-11-12 00:00:00  ¥308.00  c21
-
-    BREACHES OF THE FLOOR
-
-    None.
-
-    BEST DEALS THAT ARE BEATEN
-
-    None.
-
-    Found 0 breaches, and 0 periods in which a best deal is beaten.
-
-    """
-  warning = "overlaps: \"serum alone\" has 21 promotions open at 2026-11-11 20:00:00, "
-    + "so this may take long\n"
-  expect_for_serum("\{\"promotions\": [{coupons.join(", ")}]}", CommandResult {
-    stdout: expected,
-    stderr: warning,
-  })
-}
-
-test "bad input exits with 2, and prints no report" with scenarios {
-  with_tool(() => {
-    expect run_command("shop x")
-      == CommandResult { exit_code: 2, stderr: "overlaps: x: no such file or folder\n" }
-    write_file("late", sales.replace("11-10\"", "11-31\""))
-    expect run_command("shop late") == CommandResult {
-      exit_code: 2,
-      stderr: "overlaps: late: promotion \"presale\": \"2026-11-31\" isn't on the calendar\n",
-    }
-
-    expect run_command("").exit_code == 2
-  })
-}
-
-// Changes one byte of a valid file, or cuts the file off there.
-test "a damaged file is audited or refused, without a panic" (position: u16, new_byte: u8?) {
-  var contents = copy sales.bytes
-  index = Int(position) % contents.size
-  if new_byte is some(byte) { contents[index] = byte } else { contents.truncate(index) }
-  sources = [Source { name: "shop", contents: shop.bytes }, Source { name: "sales", contents }]
-  festival = input.read(sources) catch _ { return }
-  expect report.text(Audit.of(festival)).contains("single: 1 × serum")
-}
-
 fn expect_run(options: Str, festival: Str, expected: CommandResult) {
   with_tool(() => {
     write_file("festival", festival)
@@ -411,40 +316,6 @@ fn rival_sales(group: Str, product: Str, count: Size) -> List<Text> {
     `
   List.filled_by(count, i => {
     sale.replace("GROUP", group).replace("PRODUCT", product).replace("NUMBER", "{i + 1}")
-  })
-}
-
-test "only the first built basket with 21 promotions open gets a warning" with scenarios {
-  festival = `
-    {"products": [{"id": "serum", "price": 300, "floor": 200}, {"id": "mask", "price": 50, "floor": 30}],
-     "promotions": [SALES]}
-    `
-  rivals = rival_sales("s", "serum", 11) + rival_sales("m", "mask", 10)
-  expected = """
-    Times are Beijing time (+08:00). A period stops as its "until" second begins.
-
-    LOWEST PRICE OF EACH PRODUCT
-
-      line        lowest    floor  margin  from                 basket     combination
-      1 × mask    ¥40.00   ¥30.00  ¥10.00  2026-11-11 00:00:00  1 × mask   m10
-      1 × serum  ¥289.00  ¥200.00  ¥89.00  2026-11-11 00:00:00  1 × serum  s11
-
-    WORST BREACH OF EACH PRODUCT
-
-    None.
-
-    BEST DEALS THAT ARE BEATEN
-
-    None.
-
-    Found 0 products below the floor, and 0 periods in which a best deal is beaten.
-
-    """
-  warning = "overlaps: \"1 × serum + 1 × mask\" has 21 promotions open at 2026-11-11 00:00:00, "
-    + "so this may take long\n"
-  expect_top_up("3", festival.replace("SALES", rivals.join(", ")), CommandResult {
-    stdout: expected,
-    stderr: warning,
   })
 }
 
@@ -805,35 +676,6 @@ fn serum_with(promotions: [Text], best_deals: Str = "") -> Text {
      "best_deals": [DEALS]}
     `
   festival.replace("PROMOTIONS", promotions.join(", ")).replace("DEALS", best_deals)
-}
-
-fn expect_refusal(festival: Str, message: Str) {
-  expect_run("", festival, CommandResult {
-    exit_code: 2,
-    stderr: "overlaps: festival: {message}\n",
-  })
-}
-
-// Read as a quarter of one percent, it costs ¥99.75, while shoppers pay ¥75.
-test "a percentage that's written as a fraction is refused" with scenarios {
-  terms = `"discount": {"percent_off": 0.25}`
-  expect_refusal(
-    serum_with([sale("first", "2026-11-11", "2026-11-11", terms)]),
-    `"promotions[0].discount.percent_off": looks like a fraction: write 25 for 25%`,
-  )
-}
-
-// As two groups, the sales would be combined, and give a false breach.
-test "group names that differ only in a no-break space are refused" with scenarios {
-  festival = serum_with([
-    sale("first", "2026-11-11", "2026-11-11", "{fifteen_off}, \"groups\": [\"mall\"]"),
-    sale("second", "2026-11-11", "2026-11-11", "{fifteen_off}, \"groups\": [\"mall\u{a0}\"]"),
-  ])
-  expect_refusal(
-    festival,
-    "promotion \"second\": its group \"mall\u{a0}\" differs only in case or spaces from \"mall\" "
-      + "in promotion \"first\"",
-  )
 }
 
 fn unshown_notice(id: Str) -> Text {

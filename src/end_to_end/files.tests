@@ -41,3 +41,8 @@ pub type SaleDiscount = off_each(Int) | percent_off(F64)
 data Schedule is Json { promotions: List<Sale> }
 
 pub fn schedule(promotions: [Sale]) -> Text { json.encode(Schedule { promotions }) }
+
+// Copies of the sale, numbered from 1, which take 1, 2 and up to `count` yuan off.
+pub fn rivals(sale: Sale, count: Size) -> List<Sale> {
+  List.filled_by(count, i => Sale { ..sale, id: "{sale.id}{i + 1}", discount: :off_each(i + 1) })
+}

@@ -30,6 +30,16 @@ pub fn plain_report(timelines: Str, breaches: [Str] = [], beaten_deals: [Str] = 
   whole_report(sections, counted(breaches, "breach", "breaches"), beaten_deals)
 }
 
+pub fn top_up_report(rows: Str, breaches: [Str] = [], beaten_deals: [Str] = []) -> Text {
+  sections = "LOWEST PRICE OF EACH PRODUCT\n\n{rows}\n\n"
+    + "WORST BREACH OF EACH PRODUCT\n\n{listed(breaches)}"
+  whole_report(
+    sections,
+    counted(breaches, "product", "products") + " below the floor",
+    beaten_deals,
+  )
+}
+
 fn whole_report(sections: Str, breach_count: Str, beaten_deals: [Str]) -> Text {
   period_count = counted(beaten_deals, "period", "periods")
   """
