@@ -228,6 +228,20 @@ test "a product's report that shows no finding says why it exits with 1" with sc
     == CommandResult { exit_code: 1, stdout: expected, stderr: unshown_notice("mask") }
 }
 
+test "a product's top-up says why it exits with 1 for another's beaten deal" with scenarios {
+  more = `
+    {"products": [{"id": "mask", "price": 100, "floor": 80}],
+     "best_deals": [{"id": "lowest", "basket": "serum alone", "price": 90,
+                     "starts": "2026-11-11", "ends": "2026-11-11"}]}
+    `
+  rows = """
+      line      lowest   floor  margin  from                 basket    combination
+      1 × mask  ¥85.00  ¥80.00   ¥5.00  2026-11-11 00:00:00  1 × mask  flash
+    """
+  expect run([serum_shop(), more, schedule([Sale { id: "flash" }])], "--top-up 2 --product mask")
+    == CommandResult { exit_code: 1, stdout: top_up_report(rows), stderr: unshown_notice("mask") }
+}
+
 test "exactly the runs that exit with 1 and show no finding say why" with scenarios {
   floors = each(low_floors, [230, 50, 160], [200, 75, 160], [200, 50, 170], high_floors)
   (options, id) = (each("", "--top-up 1"), each("serum", "mask", "口红"))

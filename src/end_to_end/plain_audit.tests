@@ -1,6 +1,6 @@
 // The report with no options.
 import server/scenarios { CommandResult, start_command }
-import ./files { adverts, sales, serum_shop }
+import ./files { Sale, adverts, sales, schedule, serum_shop }
 import ./harness { plain_report, refusal, run, with_files }
 
 const sales_timeline = """
@@ -109,6 +109,81 @@ test "promotions of one kind apply in the order of the files" with scenarios {
     `
   expect run([shop, sales, extra]).stdout.contains("¥228.50  flash + extra\n")
   expect run([shop, extra, sales]).stdout.contains("¥230.55  extra + flash\n")
+}
+
+test "the order of the files can change the verdict" with scenarios {
+  shop = serum_shop(300, 200)
+  fifth_off = schedule([Sale { id: "fifth off", discount: :percent_off(20.0) }])
+  yuan_off = schedule([Sale { id: "45 off", discount: :off_each(45) }])
+  timeline = """
+    serum alone: 1 × serum, list price ¥300.00
+      from                 until                 lowest  combination
+      2026-11-11 00:00:00  2026-11-12 00:00:00
+    """
+  breach = """
+    2026-11-11 00:00:00 until 2026-11-12 00:00:00 (24 h)
+      In "serum alone", 1 × serum costs ¥195.00, which is ¥5.00 below its floor of ¥200.00.
+      after         discount         1 × serum    total
+      (list price)                     ¥300.00  ¥300.00
+      fifth off     20% off            ¥240.00  ¥240.00
+      45 off        ¥45.00 off each    ¥195.00  ¥195.00
+    """
+  breached = plain_report("{timeline}  ¥195.00  fifth off + 45 off", breaches: [breach])
+  expect run([shop, fifth_off, yuan_off]) == CommandResult { exit_code: 1, stdout: breached }
+
+  clear = plain_report("{timeline}  ¥204.00  45 off + fifth off")
+  expect run([shop, yuan_off, fifth_off]) == CommandResult { stdout: clear }
+}
+
+test "minimum spends are judged in turn, and an ending of 0:00 leaves out its day" with scenarios {
+  promotions = `
+    {"promotions": [
+      {"id": "shop coupon", "kind": "coupon", "starts": "2026-11-11", "ends": "2026-11-11",
+       "discount": {"off_total": 15}, "min_spend": 100},
+      {"id": "mall coupon", "kind": "coupon", "starts": "2026-11-11", "ends": "2026-11-11",
+       "discount": {"off_total": 15}, "min_spend": 100},
+      {"id": "presale", "kind": "presale", "starts": "2026/11/1 0:00", "ends": "2026/11/11 0:00",
+       "discount": {"off_each": 15}}
+    ]}
+    `
+  timeline = """
+    serum alone: 1 × serum, list price ¥100.00
+      from                 until                lowest  combination
+      2026-11-01 00:00:00  2026-11-11 00:00:00  ¥85.00  presale
+      2026-11-11 00:00:00  2026-11-12 00:00:00  ¥85.00  shop coupon
+    """
+  expect run([serum_shop(), promotions]) == CommandResult { stdout: plain_report(timeline) }
+}
+
+test "a group holds across products, and the list price can beat a best deal" with scenarios {
+  festival = `
+    {"products": [{"id": "serum", "price": 100, "floor": 80}, {"id": "mask", "price": 100, "floor": 80}],
+     "baskets": [{"id": "pair", "items": {"serum": 1, "mask": 1}}],
+     "promotions": [
+       {"id": "serum sale", "kind": "flash", "starts": "2026.11.11", "ends": "2026年11月11日24:00",
+        "discount": {"price_each": 85}, "products": ["serum"], "groups": ["sales"]},
+       {"id": "mask sale", "kind": "flash", "starts": "2026-11-10T24:00", "ends": "2026-11-11 23:59",
+        "discount": {"off_each": 15}, "products": ["mask"], "groups": ["sales"]}
+     ],
+     "best_deals": [
+       {"id": "pair low", "basket": "pair", "price": 180, "starts": "2026-11-11", "ends": "2026-11-11"},
+       {"id": "early bird", "basket": "pair", "price": 200.01, "starts": "2026-11-10", "ends": "2026-11-10"}
+     ]}
+    `
+  timeline = """
+    pair: 1 × serum, 1 × mask, list price ¥200.00
+      from                 until                 lowest  combination
+      2026-11-10 00:00:00  2026-11-11 00:00:00  ¥200.00  (list price)
+      2026-11-11 00:00:00  2026-11-12 00:00:00  ¥185.00  serum sale
+    """
+  beaten_deal = """
+    2026-11-10 00:00:00 until 2026-11-11 00:00:00 (24 h)
+      "pair" costs ¥200.00, which is ¥0.01 below the ¥200.01 advertised as "early bird".
+      after         discount  1 × serum  1 × mask    total
+      (list price)              ¥100.00   ¥100.00  ¥200.00
+    """
+  expected = plain_report(timeline, beaten_deals: [beaten_deal])
+  expect run([festival]) == CommandResult { exit_code: 1, stdout: expected }
 }
 
 const unsampled = `

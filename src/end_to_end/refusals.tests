@@ -29,8 +29,8 @@ test "group names that nearly match exit with 2, and are both named" with scenar
 // Read as a quarter of one percent, it costs ¥99.75, while shoppers pay ¥75.
 test "a percentage that's written as a fraction is refused" with scenarios {
   message = `"promotions[0].discount.percent_off": looks like a fraction: write 25 for 25%`
-  expect run([serum_shop(), schedule([Sale { id: "first", discount: :percent_off(0.25) }])])
-    == refusal("2.json: {message}")
+  sale = Sale { id: "first", discount: :percent_off(each(0.25, 0.125)) }
+  expect run([serum_shop(), schedule([sale])]) == refusal("2.json: {message}")
 }
 
 // Changes one byte of a valid file, or cuts the file off there.

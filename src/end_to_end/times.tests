@@ -157,6 +157,8 @@ test "full-width and no-break spaces in a time are read as spaces" with scenario
   expect run([serum_shop(), promotions, deal]) == CommandResult { exit_code: 1, stdout: expected }
 }
 
+const range_advice = "may be a range or mean the next day: write one time, and an offset as UTC-5"
+
 // At UTC−2 the flash sale would open after the presale had closed, and hide their breach.
 test "a range of hours is refused, and isn't read as an offset" with scenarios {
   range = sales.replace("2026-11-10T16:00:00Z", "2026-11-10 20:00-02:00")
@@ -164,10 +166,19 @@ test "a range of hours is refused, and isn't read as an offset" with scenarios {
   expect result.exit_code == 2 and result.stdout.is_empty()
 }
 
+test "a range is only called one if it could also be an offset" with scenarios {
+  (starts, problem) = each(
+    ("2026-11-11 20:00-22:00", "ends with something other than an offset such as +08:00 or Z"),
+    ("2026-11-11 20:00-02:00", range_advice),
+  )
+  expect run([serum_shop(), schedule([Sale { id: "flash", starts }])])
+    == refusal("2.json: promotion \"flash\": \"{starts}\" {problem}")
+}
+
 // Read as an offset, either ending stops on the 11th, and hides what happens on the 12th.
 test "a range of dates, or an ending two days later, isn't read as an offset" with scenarios {
   ends = each("2026-11-10 -1112", "2026-11-11 02:00+2")
-  problem = "\"{ends}\" may be a range or mean the next day: write one time, and an offset as UTC-5"
+  problem = "\"{ends}\" {range_advice}"
   first = Sale { id: "first", starts: "2026-11-10", ends }
   second = Sale { id: "second", starts: "2026-11-12", ends: "2026-11-12" }
   expect run([serum_shop(), schedule([first, second])])
