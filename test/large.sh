@@ -1,6 +1,7 @@
 #!/bin/sh
 # Runs the built program, $PROGRAM, on a long festival and on a deep stack of coupons.
 set -eu
+. "$(dirname "$0")/helpers.sh"
 
 # Prints a festival of COUNT one-yuan coupons. Coupon i opens i * STEP seconds after midnight, and
 # stays open for LENGTH seconds. Every basket has one product, priced 100 with a floor of FLOOR.
@@ -21,9 +22,7 @@ festival() {
 }
 
 expect_breaches() {
-  code=0
-  "$PROGRAM" festival.json > out 2> err || code=$?
-  test "$code" = 1
+  expect_exit 1 "$PROGRAM" festival.json
   tail -n 1 out | grep -q "^Found $1 breach"
 }
 
@@ -35,19 +34,9 @@ test ! -s err
 # Of four million combinations, only the one with all 22 coupons is below the floor.
 festival 22 0 60 79 1 > festival.json
 expect_breaches 1
-grep -q 'costs ¥78.00' out
+expect_text out 'costs ¥78.00'
 echo 'overlaps: "b0" has 22 promotions open at 2026-11-11 00:00:00, so this may take long' | diff - err
 
-expect_same_run() {
-  code=0
-  "$PROGRAM" festival.json > again || code=$?
-  test "$code" = 1
-  diff out again
-}
-
-# It makes no difference if the warning meets a full disk, a closed stream or a pipe with no reader.
-expect_same_run 2> /dev/full
-expect_same_run 2>&-
-mkfifo pipe
-exec 3<> pipe 4> pipe 3<&-
-expect_same_run 2>&4
+# It makes no difference if the warning can't be written.
+mv out expected
+expect_despite_broken_stderr expected 1 "$PROGRAM" festival.json

@@ -1,22 +1,7 @@
 #!/bin/sh
 # Tests the output and exit codes of the built program, $PROGRAM. It runs in an empty folder.
 set -eu
-
-# Runs a command, saves what it prints in the files out and err, and checks its exit code.
-expect_exit() {
-  expected_code=$1
-  shift
-  code=0
-  "$@" > out 2> err || code=$?
-  if [ "$code" != "$expected_code" ]; then
-    echo "$*: expected exit code $expected_code, but got $code: $(cat err)"
-    exit 1
-  fi
-}
-
-expect_text() {
-  grep -qF -- "$2" "$1" || { echo "expected '$2' in $1, but got: $(cat "$1")"; exit 1; }
-}
+. "$(dirname "$0")/helpers.sh"
 
 cat > festival.json <<'END'
 {
@@ -54,18 +39,11 @@ expect_text err 'nothing was found for "mask"'
 mv out expected
 cat expected err > both
 
-with_stderr() { eval '"$PROGRAM" --product mask early.json mask.json' "$1"; }
-
-expect_exit 1 with_stderr '2>&1'
+expect_exit 1 redirected '2>&1' "$PROGRAM" --product mask early.json mask.json
 diff both out
 
-# It makes no difference if that line meets a full disk, a closed stream or a pipe with no reader.
-mkfifo pipe
-exec 3<> pipe 4> pipe 3<&-
-for redirection in '2> /dev/full' '2>&-' '2>&4'; do
-  expect_exit 1 with_stderr "$redirection"
-  diff expected out
-done
+# It makes no difference if that line can't be written.
+expect_despite_broken_stderr expected 1 "$PROGRAM" --product mask early.json mask.json
 
 expect_exit 2 "$PROGRAM" missing
 expect_text err 'no such file or folder'

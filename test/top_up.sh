@@ -1,6 +1,7 @@
 #!/bin/sh
 # Runs the built program, $PROGRAM, on the 53,460 baskets that 60 products make with six units.
 set -eu
+. "$(dirname "$0")/helpers.sh"
 
 # Each product has a presale, two flash sales and a coupon, there are four shop-wide coupons, and
 # they all stack. Only the last coupon, which needs a top-up, breaches a floor.
@@ -25,9 +26,7 @@ awk '
     print "]}"
   }' > festival.json
 
-code=0
-"$PROGRAM" --top-up 6 festival.json > out 2> err || code=$?
-test "$code" = 1
+expect_exit 1 "$PROGRAM" --top-up 6 festival.json
 test ! -s err
 tail -n 1 out | grep -q '^Found 60 products below the floor'
 
