@@ -3,8 +3,8 @@ part audit_proofs
 
 import ./festival { Basket, BestDeal, Festival, Product, Promotion }
 import ./rules {
-  is_allowed, is_checked, is_during, is_in, is_in_any, is_lowest, is_right, is_unbroken,
-  prices_with,
+  holds_best_deals, holds_promotions, is_allowed, is_valid, is_during, is_in, is_in_any, is_lowest,
+  is_right, is_unbroken, prices_with,
 }
 import ./search { whole_basket }
 import ./timeline { Period, Timeline }
@@ -119,18 +119,24 @@ pub spec fn keeps_its_floors(basket: Basket, promotions: [Promotion]) -> Bool {
   }
 }
 
-// The checked baskets have every product, include every sample basket, and can't breach a floor.
 // At no second can a sample basket beat one of its best deals.
-pub spec fn is_safe(festival: Festival, checked: [Basket]) -> Bool {
-  (every product in festival.products { is_in_any(product, checked) })
-    and (every basket in checked { keeps_its_floors(basket, festival.promotions) })
-    and every basket in festival.baskets {
-      checked.has(basket) and every deal in festival.best_deals {
-        every second: Int {
-          deal.basket_id != basket.id or not can_beat(deal, basket, second, festival.promotions)
-        }
+pub spec fn keeps_its_best_deals(festival: Festival) -> Bool {
+  every basket in festival.baskets {
+    every deal in festival.best_deals {
+      every second: Int {
+        deal.basket_id != basket.id or not can_beat(deal, basket, second, festival.promotions)
       }
     }
+  }
+}
+
+// The checked baskets have every product, include every sample basket, and can't breach a floor.
+// No best deal can be beaten.
+pub spec fn is_safe(festival: Festival, checked: [Basket]) -> Bool {
+  (every product in festival.products { is_in_any(product, checked) })
+    and (every basket in festival.baskets { checked.has(basket) })
+    and (every basket in checked { keeps_its_floors(basket, festival.promotions) })
+    and keeps_its_best_deals(festival)
 }
 
 spec fn windows_of(festival: Festival) -> [Window] {
@@ -140,22 +146,21 @@ spec fn windows_of(festival: Festival) -> [Window] {
 
 pub fn span_of(festival: Festival) -> Window {
   claim is_span_of(result, windows_of(festival))
-  claim every promotion in festival.promotions {
-    result.start <= promotion.window.start and promotion.window.end <= result.end
-  }
-
-  claim every deal in festival.best_deals {
-    result.start <= deal.window.start and deal.window.end <= result.end
-  }
+  claim holds_promotions(result, festival.promotions)
+  claim holds_best_deals(result, festival.best_deals)
 
   promotion_windows = festival.promotions.map(promotion => promotion.window)
   windows.span_of(promotion_windows + festival.best_deals.map(deal => deal.window))
     else panic("a festival with no promotions is refused as it's read")
 }
 
+pub spec fn Audit.has_finding(self) -> Bool { @breaches.size > 0 or @undercuts.size > 0 }
+
 pub fn Audit.of(festival: Festival) -> Audit {
   // It never gives a false all-clear.
-  claim if is_checked(festival) and result.is_clear() { is_safe(festival, festival.all_baskets()) }
+  claim if is_valid(festival) and not result.has_finding() {
+    is_safe(festival, festival.all_baskets())
+  }
 
   // Each basket has a timeline, which is right for all of the festival.
   claim result.timelines.size == festival.all_baskets().size
@@ -183,30 +188,13 @@ pub fn Audit.of(festival: Festival) -> Audit {
     }
   }
 
-  // Likewise for the best deals. Two baskets with the same id are refused as they're read.
-  claim every undercut in result.undercuts {
-    festival.best_deals.has(undercut.deal)
-      and festival.baskets.has(undercut.basket)
-      and is_true_undercut(undercut, festival.promotions)
-  }
-
-  claim every deal in festival.best_deals {
-    festival.baskets.find_where(basket => basket.id == deal.basket_id) is some(at)
-      and every second: Int {
-        if can_beat(deal, festival.baskets[at], second, festival.promotions) {
-          has_undercut(result.undercuts, deal, second)
-        }
-      }
-  }
-
-  // Findings are listed by when they start.
-  claim every i in 1..result.undercuts.size {
-    result.undercuts[i - 1].period.window.start <= result.undercuts[i].period.window.start
-  }
-
+  // Breaches are listed by when they start.
   claim every i in 1..result.breaches.size {
     result.breaches[i - 1].period.window.start <= result.breaches[i].period.window.start
   }
+
+  // Likewise for the best deals. Two baskets with the same id are refused as they're read.
+  claim are_undercuts_of(result.undercuts, festival)
 
   span = span_of(festival)
   baskets = festival.all_baskets()
@@ -229,7 +217,11 @@ pub fn Audit.of(festival: Festival) -> Audit {
   Audit { timelines, breaches, undercuts }
 }
 
-pub fn Audit.is_clear(self) -> Bool { @breaches.is_empty() and @undercuts.is_empty() }
+pub fn Audit.is_clear(self) -> Bool {
+  claim result == not @has_finding()
+
+  @breaches.is_empty() and @undercuts.is_empty()
+}
 
 // The part that concerns the chosen product, or all of it if none is chosen.
 pub fn Audit.narrowed_to(take self, chosen: Product?) -> Audit {
@@ -253,7 +245,7 @@ pub fn Audit.narrowed_to(take self, chosen: Product?) -> Audit {
 // A manager who reads only one product's part misses no second at which it can go below its floor,
 // or at which a sample that holds it can beat a best deal.
 pub proof fn narrowing_hides_nothing(festival: Festival, product: Product, second: Int) {
-  require is_checked(festival)
+  require is_valid(festival)
   claim if Audit.of(festival).narrowed_to(product) returns shown {
     every basket in festival.all_baskets() {
       every line, item in basket.lines {
@@ -306,10 +298,7 @@ pub fn find_undercuts(
       and is_right(timeline, festival.promotions, span.start, span.end)
   }
 
-  proved require every deal in festival.best_deals {
-    span.start <= deal.window.start and deal.window.end <= span.end
-  }
-
+  proved require holds_best_deals(span, festival.best_deals)
   claim are_undercuts_of(result, festival)
 
   undercuts = all_undercuts(festival.best_deals, samples)

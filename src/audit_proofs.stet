@@ -40,10 +40,7 @@ proof fn breach_is_found(
 ) {
   require is_right(timeline, promotions, span.start, span.end)
     and has_breaches_of(breaches, timeline)
-  require every promotion in promotions {
-    span.start <= promotion.window.start and promotion.window.end <= span.end
-  }
-
+  require holds_promotions(span, promotions)
   require timeline.basket.lines.get(line) is some(item) and item.product.floor <= item.product.price
   require can_breach(timeline.basket, line, second, promotions)
   claim has_breach(breaches, timeline.basket, line, second)

@@ -4,7 +4,7 @@ import json { Json }
 import ./built { MostUnits }
 import ./discounts { Discount, Fen }
 import ./festival { Basket, BestDeal, Festival, Kind, Line, Product, Promotion, Quantity }
-import ./rules { is_checked, lists_its_products }
+import ./rules { is_valid, lists_its_products }
 import ./spaces
 import ./times
 import ./windows { Window }
@@ -62,7 +62,7 @@ fn is_printable_name(name: Str) -> Bool {
 // A file may name a product or a basket from any other file, whether that comes before it or after.
 // With `top_up`, baskets will be built, so the files needn't have any.
 pub fn read(sources: [Source], top_up: MostUnits? = none) -> Festival {
-  claim if succeeds { is_checked(result) and lists_its_products(result) }
+  claim if succeeds { is_valid(result) and lists_its_products(result) }
 
   files = sources.map(source => (source.name, decode(source)))
   var festival = Festival { products: [], baskets: [], promotions: [] }
@@ -130,7 +130,7 @@ fn at_entry(file_name: Str, noun: Str, id: Str, add: fn() fails InputError) {
 }
 
 fn add_product(edit festival: Festival, entry: ProductJson) {
-  claim if is_checked(old festival) { is_checked(festival) }
+  claim if is_valid(old festival) { is_valid(festival) }
   claim if lists_its_products(old festival) { lists_its_products(festival) }
 
   if festival.products.any(other => other.id == entry.id) { fail problem("is listed twice") }
@@ -143,7 +143,7 @@ fn add_product(edit festival: Festival, entry: ProductJson) {
 }
 
 fn add_basket(edit festival: Festival, entry: BasketJson) {
-  claim if is_checked(old festival) { is_checked(festival) }
+  claim if is_valid(old festival) { is_valid(festival) }
   claim if lists_its_products(old festival) { lists_its_products(festival) }
 
   if festival.baskets.any(other => other.id == entry.id) { fail problem("is listed twice") }

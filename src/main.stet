@@ -9,7 +9,7 @@ import ./built { MostUnits }
 import ./festival { Festival, Product }
 import ./input { InputError, Source }
 import ./report
-import ./top_up { TopUpAudit, has_finding, is_safe_to_top_up }
+import ./top_up { TopUpAudit, is_safe_to_top_up }
 import ./warnings
 
 // Finds the moments when overlapping promotions push a cosmetic's price below its floor.
@@ -51,8 +51,8 @@ fn explain_exit_code(product: Product) {
 
 // The part of the audit that's shown has no finding.
 spec fn showed_no_finding() -> Bool {
-  (last Audit.narrowed_to(_, _) returned shown and shown.breaches.size + shown.undercuts.size == 0)
-    or (last TopUpAudit.narrowed_to(_, _) returned by_product and not has_finding(by_product))
+  (last Audit.narrowed_to(_, _) returned shown and not shown.has_finding())
+    or (last TopUpAudit.narrowed_to(_, _) returned by_product and not by_product.has_finding())
 }
 
 // It's the festival's product with exactly the option's id, or none without the option.
@@ -76,8 +76,8 @@ fn main() -> u8 {
 
   // It exits with 1 only for a finding.
   claim if result == 1 {
-    (last Audit.of(_) returned found and found.breaches.size + found.undercuts.size > 0)
-      or (last TopUpAudit.of(_, _) returned by_product and has_finding(by_product))
+    (last Audit.of(_) returned found and found.has_finding())
+      or (last TopUpAudit.of(_, _) returned by_product and by_product.has_finding())
   }
 
   // Either code means that the report was written, unless it was only asked for its usage.

@@ -1,14 +1,14 @@
 // The terms in which the claims state NOTES.md's rules. They describe the festival as it was read,
 // and call none of the code that they judge. `picks` are positions in its list of promotions.
 import ./discounts { Offer, prices_after }
-import ./festival { Basket, Festival, Line, Product, Promotion }
+import ./festival { Basket, BestDeal, Festival, Line, Product, Promotion }
 import ./search { price_for, replay, whole_basket }
 import ./timeline { Period, Timeline }
 import ./windows { Window }
 
 // What the audit's claims need of a festival: no list price is below its floor, and an id names
 // just one sample basket.
-pub spec fn is_checked(festival: Festival) -> Bool {
+pub spec fn is_valid(festival: Festival) -> Bool {
   (every product in festival.products { product.floor <= product.price })
     and every j, basket in festival.baskets {
       (every line in basket.lines { line.product.floor <= line.product.price })
@@ -28,9 +28,7 @@ pub spec fn is_in(product: Product, basket: Basket) -> Bool {
 }
 
 pub spec fn is_in_any(product: Product, baskets: [Basket]) -> Bool {
-  any basket in baskets {
-    any line in basket.lines { line.product == product }
-  }
+  any basket in baskets { is_in(product, basket) }
 }
 
 // The basket has one of the products or two different ones, and at most that many units in all.
@@ -200,4 +198,16 @@ pub spec fn is_right(timeline: Timeline, promotions: [Promotion], start: Int, en
     and every line, periods in timeline.by_line {
       follows_lowest(periods, line, start, end, basket, promotions)
     }
+}
+
+pub spec fn holds_promotions(span: Window, promotions: [Promotion]) -> Bool {
+  every promotion in promotions {
+    span.start <= promotion.window.start and promotion.window.end <= span.end
+  }
+}
+
+pub spec fn holds_best_deals(span: Window, deals: [BestDeal]) -> Bool {
+  every deal in deals {
+    span.start <= deal.window.start and deal.window.end <= span.end
+  }
 }

@@ -3,14 +3,14 @@ part top_up_proofs
 
 import parallel
 import ./audit {
-  Undercut, are_undercuts_of, can_breach, is_below_floor, can_beat, has_undercuts_for,
+  Undercut, are_undercuts_of, can_breach, is_below_floor, keeps_its_best_deals, has_undercuts_for,
   keeps_its_floors, second_has_period,
 }
 import ./built { MostUnits, is_in_batch }
 import ./discounts { Fen }
 import ./festival { Basket, Festival, Line, Product, Promotion }
 import ./rules {
-  follows_lowest, is_allowed, is_built, is_checked, is_during, is_in, lists_its_products, is_lowest,
+  follows_lowest, is_allowed, is_built, is_valid, is_during, is_in, lists_its_products, is_lowest,
   is_right, is_tried, list_prices_of, prices_with,
 }
 import ./timeline { Period, Timeline, picks_give_prices }
@@ -110,25 +110,18 @@ spec fn is_as_low(low: Low, other: Low) -> Bool {
 pub spec fn is_safe_to_top_up(festival: Festival, most_units: Int) -> Bool {
   (every basket: Basket {
     if is_tried(basket, festival, most_units) { keeps_its_floors(basket, festival.promotions) }
-  })
-    and every basket in festival.baskets {
-      every deal in festival.best_deals {
-        every second: Int {
-          deal.basket_id != basket.id or not can_beat(deal, basket, second, festival.promotions)
-        }
-      }
-    }
+  }) and keeps_its_best_deals(festival)
 }
 
 spec fn shows_breach(low: Low) -> Bool { is_below_floor(low.period.prices, low.line, low.basket) }
 
-pub spec fn has_finding(found: TopUpAudit) -> Bool {
-  found.undercuts.size > 0 or any low in found.lows { shows_breach(low) }
+pub spec fn TopUpAudit.has_finding(self) -> Bool {
+  @undercuts.size > 0 or any low in @lows { shows_breach(low) }
 }
 
 pub fn TopUpAudit.of(festival: Festival, most_units: MostUnits) -> TopUpAudit {
   // It never gives a false all-clear.
-  claim if is_checked(festival) and lists_its_products(festival) and not has_finding(result) {
+  claim if is_valid(festival) and lists_its_products(festival) and not result.has_finding() {
     is_safe_to_top_up(festival, most_units)
   }
 
@@ -165,7 +158,7 @@ pub fn TopUpAudit.of(festival: Festival, most_units: MostUnits) -> TopUpAudit {
 // Raising the limit never raises a product's lowest price per unit, or drops a second from its
 // times.
 pub proof fn more_units_lose_nothing(festival: Festival, fewer: MostUnits, more: MostUnits) {
-  require fewer <= more and is_checked(festival)
+  require fewer <= more and is_valid(festival)
   claim if TopUpAudit.of(festival, fewer) returns narrow {
     if TopUpAudit.of(festival, more) returns wide {
       every before in narrow.lows {
@@ -193,7 +186,7 @@ pub proof fn more_units_lose_nothing(festival: Festival, fewer: MostUnits, more:
 }
 
 pub fn TopUpAudit.is_clear(self) -> Bool {
-  claim result == not has_finding(self)
+  claim result == not @has_finding()
 
   not @lows.any(low => low.is_breach()) and @undercuts.is_empty()
 }
@@ -223,7 +216,7 @@ pub proof fn narrowing_hides_nothing(
   product: Product,
   second: Int,
 ) {
-  require is_checked(festival) and festival.products.has(product)
+  require is_valid(festival) and festival.products.has(product)
   claim if TopUpAudit.of(festival, most_units).narrowed_to(product) returns shown {
     shown.lows.size > 0
       and (every low in shown.lows { is_low_of(low, product, festival, most_units) })
@@ -233,7 +226,7 @@ pub proof fn narrowing_hides_nothing(
 
 // Each product's low among the baskets that have been counted so far.
 type Tally { festival: read Festival, most_units: MostUnits, span: Window, lows: Map<Product, Low> }
-  claim holds_promotions(@span, @festival.promotions)
+  claim rules.holds_promotions(@span, @festival.promotions)
   claim every product, low in @lows { is_real(low, product, @festival, @most_units) }
 
 fn Tally.add_samples(edit self, samples: [Timeline]) {
@@ -339,7 +332,7 @@ fn Tally.add(edit self, later_lows: [Low]) {
 
 // This drops the basket's timeline as soon as its lows are known.
 fn lows_for(basket: Basket, promotions: [Promotion], span: Window) -> List<Low> {
-  claim if holds_promotions(span, promotions) { are_lows_in(result, basket, promotions) }
+  claim if rules.holds_promotions(span, promotions) { are_lows_in(result, basket, promotions) }
 
   timeline = Timeline.of(basket, promotions, span)
   lows = lows_in(timeline)

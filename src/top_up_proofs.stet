@@ -1,12 +1,6 @@
 // Shows that keeping one low for each product loses nothing that any tried basket could show.
 part of top_up
 
-spec fn holds_promotions(span: Window, promotions: [Promotion]) -> Bool {
-  every promotion in promotions {
-    span.start <= promotion.window.start and promotion.window.end <= span.end
-  }
-}
-
 // The low has the cheapest of its line's periods, and the times of those that are below the floor.
 spec fn is_taken_from(low: Low, periods: [Period]) -> Bool {
   periods.has(low.period)
@@ -52,9 +46,11 @@ proof fn taken_lows_are_right(
   span: Window,
 ) {
   require is_right(timeline, promotions, span.start, span.end) and are_taken_from(lows, timeline)
-  claim if holds_promotions(span, promotions) { are_lows_in(lows, timeline.basket, promotions) }
+  claim if rules.holds_promotions(span, promotions) {
+    are_lows_in(lows, timeline.basket, promotions)
+  }
 
-  if not holds_promotions(span, promotions) { return }
+  if not rules.holds_promotions(span, promotions) { return }
   prove every line, low in lows { is_own_low(low, promotions) } by {
     taken_low_is_right(low, timeline.by_line[line], promotions, span)
   }
@@ -63,7 +59,7 @@ proof fn taken_lows_are_right(
 proof fn taken_low_is_right(low: Low, periods: [Period], promotions: [Promotion], span: Window) {
   require low.line < low.basket.lines.size and is_taken_from(low, periods)
   require follows_lowest(periods, low.line, span.start, span.end, low.basket, promotions)
-  require holds_promotions(span, promotions)
+  require rules.holds_promotions(span, promotions)
   claim is_own_low(low, promotions)
 
   Low { basket, line, .. } = low
@@ -98,7 +94,7 @@ proof fn rival_is_no_lower(
 ) {
   require low.line < low.basket.lines.size and is_taken_from(low, periods)
   require follows_lowest(periods, low.line, span.start, span.end, low.basket, promotions)
-  require holds_promotions(span, promotions) and is_allowed(promotions, picks, second)
+  require rules.holds_promotions(span, promotions) and is_allowed(promotions, picks, second)
 
   spec prices = prices_with(low.basket, promotions, picks)
   spec product = low.basket.lines[low.line].product
