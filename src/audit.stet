@@ -2,9 +2,10 @@
 part audit_proofs
 
 import ./festival { Basket, BestDeal, Festival, Product, Promotion }
+import ./priced_line { PricedLine }
 import ./rules {
-  holds_best_deals, holds_promotions, is_allowed, is_valid, is_during, is_in, is_in_any, is_lowest,
-  is_right, is_unbroken, prices_with,
+  is_below_floor, is_for, shows_breach, holds_best_deals, holds_promotions, is_allowed, is_valid,
+  is_during, is_in, is_in_any, is_lowest, is_right, is_unbroken, prices_with,
 }
 import ./search { whole_basket }
 import ./timeline { Period, Timeline }
@@ -12,29 +13,15 @@ import ./windows { Window, is_span_of }
 
 pub data Audit {
   timelines: List<Timeline>,
-  breaches: List<Breach>,     // in order of time
-  undercuts: List<Undercut>,  // likewise
+  breaches: List<PricedLine>,  // lines that are below their floors, in order of time
+  undercuts: List<Undercut>,   // in order of time
 }
-
-// During the period, its combination takes this line of the basket below its floor.
-pub data Breach { basket: Basket, line: Size, period: Period }
 
 // During the period, its combination makes the basket cheaper than its advertised best deal.
 pub data Undercut { deal: BestDeal, basket: Basket, period: Period }
 
-pub spec fn is_below_floor(prices: [Int], line: Int, basket: Basket) -> Bool {
-  price = prices.get(line) else return false
-  item = basket.lines.get(line) else return false
-  price < item.product.floor * item.quantity
-}
-
-spec fn is_breach_of(breach: Breach, product: Product) -> Bool {
-  breach.basket.lines.get(breach.line) is some(item) and item.product == product
-}
-
-pub spec fn is_true_breach(breach: Breach, promotions: [Promotion]) -> Bool {
-  is_below_floor(breach.period.prices, breach.line, breach.basket)
-    and is_lowest(breach.period, breach.line, breach.basket, promotions)
+pub spec fn is_true_breach(breach: PricedLine, promotions: [Promotion]) -> Bool {
+  shows_breach(breach) and is_lowest(breach.period, breach.line, breach.basket, promotions)
 }
 
 // Some combination that's allowed at that second takes the line below its floor.
@@ -45,7 +32,7 @@ pub spec fn can_breach(basket: Basket, line: Int, second: Int, promotions: [Prom
   }
 }
 
-pub spec fn has_breach(breaches: [Breach], basket: Basket, line: Int, second: Int) -> Bool {
+pub spec fn has_breach(breaches: [PricedLine], basket: Basket, line: Int, second: Int) -> Bool {
   any breach in breaches {
     breach.basket == basket and breach.line == line and is_during(second, breach.period.window)
   }
@@ -230,14 +217,14 @@ pub fn Audit.narrowed_to(take self, chosen: Product?) -> Audit {
   // It has all of the product's entries and no others, unchanged and in the same order.
   claim if chosen is some(wanted) {
     result.timelines == @timelines.filter(timeline => is_in(wanted, timeline.basket))
-      and result.breaches == @breaches.filter(breach => is_breach_of(breach, wanted))
+      and result.breaches == @breaches.filter(breach => is_for(breach, wanted))
       and result.undercuts == @undercuts.filter(undercut => is_in(wanted, undercut.basket))
   }
 
   product = chosen else return self
   Audit {
     timelines: @timelines.filter(timeline => timeline.basket.holds(product)),
-    breaches: @breaches.filter(breach => breach.basket.lines[breach.line].product == product),
+    breaches: @breaches.filter(breach => breach.is_of(product)),
     undercuts: @undercuts.filter(undercut => undercut.basket.holds(product)),
   }
 }
@@ -261,7 +248,7 @@ pub proof fn narrowing_hides_nothing(festival: Festival, product: Product, secon
   }
 }
 
-fn all_breaches(timelines: [Timeline]) -> List<Breach> {
+fn all_breaches(timelines: [Timeline]) -> List<PricedLine> {
   claim every breach in result {
     any timeline in timelines { is_found_in(breach, timeline) }
   }
@@ -271,15 +258,15 @@ fn all_breaches(timelines: [Timeline]) -> List<Breach> {
   timelines.flat_map(breaches_in).sorted_by(breach => breach.period.window.start)
 }
 
-fn breaches_in(timeline: Timeline) -> List<Breach> {
+fn breaches_in(timeline: Timeline) -> List<PricedLine> {
   claim every breach in result { is_found_in(breach, timeline) }
   claim has_breaches_of(result, timeline)
 
-  var breaches = List<Breach>()
+  var breaches = List<PricedLine>()
   for line, periods in timeline.by_line {
     for period in periods {
       if period.prices[line] < timeline.basket.lines[line].floor() {
-        breaches.push(Breach { basket: copy timeline.basket, line, period })
+        breaches.push(PricedLine { basket: copy timeline.basket, line, period })
       }
     }
   }

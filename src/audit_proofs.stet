@@ -2,14 +2,14 @@
 part of audit
 
 // The breach is one of the timeline's periods in which its line is below the floor.
-spec fn is_found_in(breach: Breach, timeline: Timeline) -> Bool {
+spec fn is_found_in(breach: PricedLine, timeline: Timeline) -> Bool {
   breach.basket == timeline.basket
-    and is_below_floor(breach.period.prices, breach.line, breach.basket)
+    and shows_breach(breach)
     and timeline.by_line.get(breach.line) is some(periods)
     and periods.has(breach.period)
 }
 
-spec fn has_breaches_of(breaches: [Breach], timeline: Timeline) -> Bool {
+spec fn has_breaches_of(breaches: [PricedLine], timeline: Timeline) -> Bool {
   every line, periods in timeline.by_line {
     every period in periods {
       if is_below_floor(period.prices, line, timeline.basket) {
@@ -31,7 +31,7 @@ pub proof fn second_has_period(periods: [Period], start: Int, end: Int, second: 
 }
 
 proof fn breach_is_found(
-  breaches: [Breach],
+  breaches: [PricedLine],
   timeline: Timeline,
   line: Int,
   second: Int,

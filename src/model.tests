@@ -1,9 +1,10 @@
 // Compares the audit with a slow model, which prices every subset of the promotions at every
 // second. The model follows README.md's words, and shares no logic with the program.
 import random
-import ./audit { Audit, Breach, Undercut }
+import ./audit { Audit, Undercut }
 import ./discounts { Discount }
 import ./festival { Basket, BestDeal, Festival, Kind, Line, Product, Promotion }
+import ./priced_line { PricedLine }
 import ./samples { window }
 import ./timeline { Period }
 import ./top_up { Low, TopUpAudit }
@@ -249,7 +250,7 @@ fn finding_of(undercut: Undercut) -> Finding {
   Finding { basket: undercut.basket, subject: undercut.deal.id, row: row_of(undercut.period) }
 }
 
-fn finding_of_breach(breach: Breach) -> Finding {
+fn finding_of_breach(breach: PricedLine) -> Finding {
   subject = breach.basket.lines[breach.line].product.id
   Finding { basket: breach.basket, subject, row: row_of(breach.period) }
 }
@@ -370,8 +371,10 @@ fn model_low(festival: Festival, tried: [Basket], product: Product) -> (Priced, 
 }
 
 fn price_and_times_of(low: Low) -> (Priced, List<Window>) {
-  row = row_of(low.period)
-  (Priced { basket: low.basket, line: low.item(), price: low.price(), row }, low.below_floor)
+  cheapest = low.cheapest
+  row = row_of(cheapest.period)
+  priced = Priced { basket: cheapest.basket, line: cheapest.item(), price: cheapest.price(), row }
+  (priced, low.below_floor)
 }
 
 // Half of these have no samples, so that the built baskets decide more.
@@ -400,10 +403,10 @@ test "the model's top-ups are a real mix" {
   for seed in 0..top_up_festival_count {
     festival = some_top_up_festival(u64(seed))
     for low in TopUpAudit.of(festival, 4).lows {
-      if festival.baskets.has(low.basket) {
+      if festival.baskets.has(low.cheapest.basket) {
         in_sample += 1
-      } else if low.basket.lines.size == 2 {
-        if low.line == 0 { first_of_pair += 1 } else { second_of_pair += 1 }
+      } else if low.cheapest.basket.lines.size == 2 {
+        if low.cheapest.line == 0 { first_of_pair += 1 } else { second_of_pair += 1 }
       }
 
       if low.below_floor.size > 1 { with_gaps += 1 }

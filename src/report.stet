@@ -1,8 +1,9 @@
 // Writes an audit as text.
 import unicode
-import ./audit { Audit, Breach, Undercut }
+import ./audit { Audit, Undercut }
 import ./discounts { Discount, Fen, Offer }
 import ./festival { Basket }
+import ./priced_line { PricedLine }
 import ./rules { after_all, is_reproducible }
 import ./timeline { Period, Timeline }
 import ./times
@@ -23,10 +24,13 @@ pub fn text(audit: Audit) -> Text {
 }
 
 pub fn top_up_text(audit: TopUpAudit) -> Text {
-  proved require every low in audit.lows { is_reproducible(low.period, low.basket) }
+  proved require every low in audit.lows {
+    is_reproducible(low.cheapest.period, low.cheapest.basket)
+  }
+
   proved require every each in audit.undercuts { is_reproducible(each.period, each.basket) }
 
-  breached = audit.lows.filter(low => low.is_breach())
+  breached = audit.lows.filter(low => low.cheapest.is_breach())
   sections: List<Text> = [
     section("LOWEST PRICE OF EACH PRODUCT", [lows_text(audit.lows)]),
     section("WORST BREACH OF EACH PRODUCT", breached.map(worst_breach_text)),
@@ -73,30 +77,31 @@ fn lows_text(lows: [Low]) -> Text {
   var rows: List<List<Text>> = [
     ["line", "lowest", "floor", "margin", "from", "basket", "combination"],
   ]
-  for low in lows {
-    rows.push([
-      low.item().label(),
-      yuan(low.price()),
-      yuan(low.item().floor()),
-      signed_yuan(low.margin()),
-      times.beijing_text(low.period.window.start),
-      low.basket.id,
-      combination_text(low.period.combination),
-    ])
-  }
-
+  for low in lows { rows.push(low_row(low.cheapest)) }
   indented(unicode.format_table(rows, [:left, :right, :right, :right]))
 }
 
-fn worst_breach_text(low: Low) -> Text {
-  proved require is_reproducible(low.period, low.basket)
+fn low_row(cheapest: PricedLine) -> List<Text> {
+  [
+    cheapest.item().label(),
+    yuan(cheapest.price()),
+    yuan(cheapest.item().floor()),
+    signed_yuan(cheapest.margin()),
+    times.beijing_text(cheapest.period.window.start),
+    cheapest.basket.id,
+    combination_text(cheapest.period.combination),
+  ]
+}
 
-  heading = "In some basket, {low.item().product.id} is below its floor:\n"
-  breach_text(Breach { basket: low.basket, line: low.line, period: low.period })
+fn worst_breach_text(low: Low) -> Text {
+  proved require is_reproducible(low.cheapest.period, low.cheapest.basket)
+
+  heading = "In some basket, {low.cheapest.item().product.id} is below its floor:\n"
+  breach_text(low.cheapest)
     + indented(heading + indented(low.below_floor.map(window_text).join("")))
 }
 
-fn breach_text(breach: Breach) -> Text {
+fn breach_text(breach: PricedLine) -> Text {
   proved require is_reproducible(breach.period, breach.basket)
 
   // The sentence gives a price of the period whose table follows it.
@@ -104,8 +109,8 @@ fn breach_text(breach: Breach) -> Text {
     period == breach.period and sentence.contains(costs_text(period.prices[breach.line]))
   }
 
-  line = breach.basket.lines[breach.line]
-  price = breach.period.prices[breach.line]
+  line = breach.item()
+  price = breach.price()
   finding = "In \"{breach.basket.id}\", {line.label()} {costs_text(price)}, "
     + "which is {yuan(line.floor() - price)} below its floor of {yuan(line.floor())}.\n"
   finding_text(finding, breach.basket, breach.period)

@@ -79,11 +79,12 @@ test "the top-up table has a row for every product, in order" (seed: u64) {
   entries = entries_under(top_up_text(found), "LOWEST PRICE OF EACH PRODUCT", "WORST")
   expect entries.size == 1
   expect entries[0].lines()[1..].map(row => row.words().list().join(" ")) == found.lows.map(low => {
-    line = low.basket.lines[low.line]
-    (price, floor) = (low.period.prices[low.line], line.product.floor * line.quantity)
+    cheapest = low.cheapest
+    line = cheapest.basket.lines[cheapest.line]
+    (price, floor) = (cheapest.period.prices[cheapest.line], line.product.floor * line.quantity)
     "{line.quantity} × {line.product.id} {yuan(price)} {yuan(floor)} {signed_yuan(price - floor)} "
-      + "{time_text(low.period.window.start)} {low.basket.id} "
-      + combination_text(low.period.combination)
+      + "{time_text(cheapest.period.window.start)} {cheapest.basket.id} "
+      + combination_text(cheapest.period.combination)
   })
 }
 
@@ -95,9 +96,10 @@ test "each product that's ever below its floor has an entry, with all of its tim
   entries = entries_under(report, "WORST BREACH OF EACH PRODUCT", "BEST DEALS")
   expect entries.size == breached.size
   for i, low in breached {
-    heading = "  In some basket, {low.item().product.id} is below its floor:\n"
+    heading = "  In some basket, {low.cheapest.item().product.id} is below its floor:\n"
     (finding, some(listed)) = entries[i].cut_text(heading) else panic("the times are missing")
-    expect checked_prices(festival, low.basket, finding)[low.line] == amounts_in(finding)[0]
+    expect checked_prices(festival, low.cheapest.basket, finding)[low.cheapest.line]
+      == amounts_in(finding)[0]
     expect listed.lines().map(row => copy row) == low.below_floor.map(each => {
       "    {time_text(each.start)} until {time_text(each.end)} ({each.end - each.start} s)"
     })

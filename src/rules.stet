@@ -2,6 +2,7 @@
 // and call none of the code that they judge. `picks` are positions in its list of promotions.
 import ./discounts { Offer, prices_after }
 import ./festival { Basket, BestDeal, Festival, Line, Product, Promotion }
+import ./priced_line { PricedLine }
 import ./search { price_for, replay, whole_basket }
 import ./timeline { Period, Timeline }
 import ./windows { Window }
@@ -210,4 +211,24 @@ pub spec fn holds_best_deals(span: Window, deals: [BestDeal]) -> Bool {
   every deal in deals {
     span.start <= deal.window.start and deal.window.end <= span.end
   }
+}
+
+pub spec fn is_for(priced: PricedLine, product: Product) -> Bool {
+  priced.basket.lines.get(priced.line) is some(item) and item.product == product
+}
+
+pub spec fn price_of(priced: PricedLine) -> Int { priced.period.prices.get(priced.line) else 0 }
+
+pub spec fn quantity_of(priced: PricedLine) -> Int {
+  priced.basket.lines.get(priced.line)?.quantity else 1
+}
+
+pub spec fn is_below_floor(prices: [Int], line: Int, basket: Basket) -> Bool {
+  price = prices.get(line) else return false
+  item = basket.lines.get(line) else return false
+  price < item.product.floor * item.quantity
+}
+
+pub spec fn shows_breach(priced: PricedLine) -> Bool {
+  is_below_floor(priced.period.prices, priced.line, priced.basket)
 }

@@ -3,15 +3,16 @@ part top_up_proofs
 
 import parallel
 import ./audit {
-  Undercut, are_undercuts_of, can_breach, is_below_floor, keeps_its_best_deals, has_undercuts_for,
-  keeps_its_floors, second_has_period,
+  Undercut, are_undercuts_of, can_breach, keeps_its_best_deals, has_undercuts_for, keeps_its_floors,
+  second_has_period,
 }
 import ./built { MostUnits, is_in_batch }
-import ./discounts { Fen }
 import ./festival { Basket, Festival, Line, Product, Promotion }
+import ./priced_line { PricedLine }
 import ./rules {
-  follows_lowest, is_allowed, is_built, is_valid, is_during, is_in, lists_its_products, is_lowest,
-  is_right, is_tried, list_prices_of, prices_with,
+  holds_promotions, is_below_floor, is_for, price_of, quantity_of, shows_breach, follows_lowest,
+  is_allowed, is_built, is_valid, is_during, is_in, lists_its_products, is_lowest, is_right,
+  is_tried, list_prices_of, prices_with,
 }
 import ./timeline { Period, Timeline, picks_give_prices }
 import ./windows { Window, are_apart, is_within }
@@ -21,30 +22,9 @@ pub data TopUpAudit {
   undercuts: List<Undercut>,  // in order of time
 }
 
-// Among some baskets, a product is cheapest per unit on this line of this one, during the period.
-// `below_floor` has the times when any of them takes the product below its floor.
-pub data Low { basket: Basket, line: Size, period: Period, below_floor: List<Window> }
-
-pub fn Low.item(self) -> Line { @basket.lines[@line] }
-
-// The price and the margin are for the whole line.
-pub fn Low.price(self) -> Fen { @period.prices[@line] }
-
-pub fn Low.margin(self) -> Int { @price() - @item().floor() }
-
-pub fn Low.is_breach(self) -> Bool {
-  claim result == shows_breach(self)
-
-  @margin() < 0
-}
-
-spec fn is_for(low: Low, product: Product) -> Bool {
-  low.basket.lines.get(low.line) is some(item) and item.product == product
-}
-
-spec fn price_of(low: Low) -> Int { low.period.prices.get(low.line) else 0 }
-
-spec fn quantity_of(low: Low) -> Int { low.basket.lines.get(low.line)?.quantity else 1 }
+// Where and when a product is cheapest per unit among some baskets, and the times when any of them
+// takes it below its floor.
+pub data Low { cheapest: PricedLine, below_floor: List<Window> }
 
 // Some tried basket can take the product below its floor at that second.
 spec fn can_go_below(product: Product, second: Int, festival: Festival, most_units: Int) -> Bool {
@@ -59,9 +39,10 @@ spec fn can_go_below(product: Product, second: Int, festival: Festival, most_uni
 // Its times are in order and apart, and the product can go below its floor at each of their
 // seconds.
 spec fn is_real(low: Low, product: Product, festival: Festival, most_units: Int) -> Bool {
-  is_for(low, product)
-    and is_tried(low.basket, festival, most_units)
-    and is_lowest(low.period, low.line, low.basket, festival.promotions)
+  PricedLine { basket, line, period } = low.cheapest
+  is_for(low.cheapest, product)
+    and is_tried(basket, festival, most_units)
+    and is_lowest(period, line, basket, festival.promotions)
     and are_apart(low.below_floor)
     and every second: Int {
       if is_within(second, low.below_floor) { can_go_below(product, second, festival, most_units) }
@@ -75,8 +56,8 @@ spec fn accounts_for(low: Low, basket: Basket, line: Int, promotions: [Promotion
   (every second: Int {
     every picks: [Int] {
       if is_allowed(promotions, picks, second) {
-        price_of(low) * item.quantity
-          <= prices_with(basket, promotions, picks)[line] * quantity_of(low)
+        price_of(low.cheapest) * item.quantity
+          <= prices_with(basket, promotions, picks)[line] * quantity_of(low.cheapest)
       }
     }
   })
@@ -100,9 +81,11 @@ spec fn is_low_of(low: Low, product: Product, festival: Festival, most_units: In
 
 // Its price per unit is no higher than the other's, and its times include the other's.
 spec fn is_as_low(low: Low, other: Low) -> Bool {
-  price_of(low) * quantity_of(other) <= price_of(other) * quantity_of(low) and every second: Int {
-    if is_within(second, other.below_floor) { is_within(second, low.below_floor) }
-  }
+  price_of(low.cheapest) * quantity_of(other.cheapest)
+      <= price_of(other.cheapest) * quantity_of(low.cheapest)
+    and every second: Int {
+      if is_within(second, other.below_floor) { is_within(second, low.below_floor) }
+    }
 }
 
 // At no second can any tried basket breach a floor, or a sample beat one of its best deals. Every
@@ -113,10 +96,8 @@ pub spec fn is_safe_to_top_up(festival: Festival, most_units: Int) -> Bool {
   }) and keeps_its_best_deals(festival)
 }
 
-spec fn shows_breach(low: Low) -> Bool { is_below_floor(low.period.prices, low.line, low.basket) }
-
 pub spec fn TopUpAudit.has_finding(self) -> Bool {
-  @undercuts.size > 0 or any low in @lows { shows_breach(low) }
+  @undercuts.size > 0 or any low in @lows { shows_breach(low.cheapest) }
 }
 
 pub fn TopUpAudit.of(festival: Festival, most_units: MostUnits) -> TopUpAudit {
@@ -128,7 +109,7 @@ pub fn TopUpAudit.of(festival: Festival, most_units: MostUnits) -> TopUpAudit {
   // There's a low for each product, with its lowest price and exactly its times below the floor.
   claim result.lows.size == festival.products.size
   claim every product in festival.products {
-    any low in result.lows { is_for(low, product) }
+    any low in result.lows { is_for(low.cheapest, product) }
   }
 
   claim every low in result.lows {
@@ -136,7 +117,7 @@ pub fn TopUpAudit.of(festival: Festival, most_units: MostUnits) -> TopUpAudit {
   }
 
   // A product that has any times counts as a breach, and so gets the entry that lists them.
-  claim every low in result.lows { low.below_floor.is_empty() or shows_breach(low) }
+  claim every low in result.lows { low.below_floor.is_empty() or shows_breach(low.cheapest) }
 
   claim are_undercuts_of(result.undercuts, festival)
 
@@ -164,7 +145,9 @@ pub proof fn more_units_lose_nothing(festival: Festival, fewer: MostUnits, more:
       every before in narrow.lows {
         every after in wide.lows {
           every product in festival.products {
-            if is_for(before, product) and is_for(after, product) { is_as_low(after, before) }
+            if is_for(before.cheapest, product) and is_for(after.cheapest, product) {
+              is_as_low(after, before)
+            }
           }
         }
       }
@@ -188,7 +171,7 @@ pub proof fn more_units_lose_nothing(festival: Festival, fewer: MostUnits, more:
 pub fn TopUpAudit.is_clear(self) -> Bool {
   claim result == not @has_finding()
 
-  not @lows.any(low => low.is_breach()) and @undercuts.is_empty()
+  not @lows.any(low => low.cheapest.is_breach()) and @undercuts.is_empty()
 }
 
 // The part that concerns the chosen product, or all of it if none is chosen.
@@ -197,13 +180,13 @@ pub fn TopUpAudit.narrowed_to(take self, chosen: Product?) -> TopUpAudit {
 
   // It has all of the product's entries and no others, unchanged and in the same order.
   claim if chosen is some(wanted) {
-    result.lows == @lows.filter(low => is_for(low, wanted))
+    result.lows == @lows.filter(low => is_for(low.cheapest, wanted))
       and result.undercuts == @undercuts.filter(undercut => is_in(wanted, undercut.basket))
   }
 
   product = chosen else return self
   TopUpAudit {
-    lows: @lows.filter(low => low.basket.lines[low.line].product == product),
+    lows: @lows.filter(low => low.cheapest.is_of(product)),
     undercuts: @undercuts.filter(undercut => undercut.basket.holds(product)),
   }
 }
@@ -226,7 +209,7 @@ pub proof fn narrowing_hides_nothing(
 
 // Each product's low among the baskets that have been counted so far.
 type Tally { festival: read Festival, most_units: MostUnits, span: Window, lows: Map<Product, Low> }
-  claim rules.holds_promotions(@span, @festival.promotions)
+  claim holds_promotions(@span, @festival.promotions)
   claim every product, low in @lows { is_real(low, product, @festival, @most_units) }
 
 fn Tally.add_samples(edit self, samples: [Timeline]) {
@@ -294,7 +277,8 @@ fn Tally.try_baskets(edit self, baskets: [Basket]) {
 
 fn Tally.add(edit self, later_lows: [Low]) {
   proved require every later in later_lows {
-    is_own_low(later, @festival.promotions) and is_tried(later.basket, @festival, @most_units)
+    is_own_low(later, @festival.promotions)
+      and is_tried(later.cheapest.basket, @festival, @most_units)
   }
 
   claim every basket: Basket {
@@ -314,10 +298,15 @@ fn Tally.add(edit self, later_lows: [Low]) {
     }
 
     invariant every i in 0..done {
-      has_counted_line(@lows, later_lows[i].basket, later_lows[i].line, @festival.promotions)
+      has_counted_line(
+        @lows,
+        later_lows[i].cheapest.basket,
+        later_lows[i].cheapest.line,
+        @festival.promotions,
+      )
     }
 
-    product = later.item().product
+    product = later.cheapest.item().product
     prove is_real(later, product, @festival, @most_units)
     spec before = @lows
     @lows[product] = if @lows.get(product) is some(earlier) {
@@ -332,7 +321,7 @@ fn Tally.add(edit self, later_lows: [Low]) {
 
 // This drops the basket's timeline as soon as its lows are known.
 fn lows_for(basket: Basket, promotions: [Promotion], span: Window) -> List<Low> {
-  claim if rules.holds_promotions(span, promotions) { are_lows_in(result, basket, promotions) }
+  claim if holds_promotions(span, promotions) { are_lows_in(result, basket, promotions) }
 
   timeline = Timeline.of(basket, promotions, span)
   lows = lows_in(timeline)
@@ -351,24 +340,38 @@ fn lows_in(timeline: Timeline) -> List<Low> {
 }
 
 fn low_of(basket: Basket, line: Size, periods: [Period]) -> Low {
-  claim result.basket == basket and result.line == line and is_taken_from(result, periods)
+  claim result.cheapest.basket == basket
+    and result.cheapest.line == line
+    and is_taken_from(result, periods)
 
   lowest = periods.min_by(period => period.prices[line]) else panic("a span is never empty")
   floor = basket.lines[line].floor()
   below =
     periods.filter_map(period => if period.prices[line] < floor { period.window } else { none })
-  Low { basket, line, period: lowest, below_floor: windows.joined(below) }
+  Low { cheapest: PricedLine { basket, line, period: lowest }, below_floor: windows.joined(below) }
 }
 
-// A tie in price goes to the basket with fewer units, or else to the earlier one.
+// If neither is cheaper, the earlier one is kept.
 fn merged(earlier: Low, later: Low) -> Low {
   claim is_as_low(result, earlier) and is_as_low(result, later)
   claim is_merged(result, earlier, later)
 
-  is_lower = (scaled(later.price(), earlier), units_in(later.basket))
-    < (scaled(earlier.price(), later), units_in(earlier.basket))
-  lower = if is_lower { later } else { earlier }
-  Low { ..lower, below_floor: windows.joined(earlier.below_floor + later.below_floor) }
+  cheapest = if is_cheaper(later.cheapest, earlier.cheapest) {
+    later.cheapest
+  } else {
+    earlier.cheapest
+  }
+
+  Low { cheapest, below_floor: windows.joined(earlier.below_floor + later.below_floor) }
+}
+
+// It costs less per unit, or the same in a basket with fewer units.
+fn is_cheaper(a: PricedLine, b: PricedLine) -> Bool {
+  (scaled(a.price(), b), units_in(a.basket)) < (scaled(b.price(), a), units_in(b.basket))
+}
+
+fn has_less_margin(a: PricedLine, b: PricedLine) -> Bool {
+  scaled(a.margin(), b) < scaled(b.margin(), a)
 }
 
 fn by_margin(products: [Product], lows: Map<Product, Low>) -> List<Low> {
@@ -380,12 +383,12 @@ fn by_margin(products: [Product], lows: Map<Product, Low>) -> List<Low> {
 
   var sorted: List<Low> =
     products.map(product => lows.get(product) else panic("every product is tried alone"))
-  sorted.sort_with((a, b) => scaled(a.margin(), b) < scaled(b.margin(), a))
+  sorted.sort_with((a, b) => has_less_margin(a.cheapest, b.cheapest))
   sorted
 }
 
 // To compare two lines' amounts per unit with no rounding, multiply each by the other's quantity.
-fn scaled(amount: Int, other: Low) -> i128 { i128(amount) * other.item().quantity }
+fn scaled(amount: Int, other: PricedLine) -> i128 { i128(amount) * other.item().quantity }
 
 // A sample's quantities needn't add up in 64 bits, if its products are free.
 fn units_in(basket: Basket) -> i128 { basket.lines.sum(line => i128(line.quantity)) }

@@ -3,9 +3,11 @@ import ./samples { mask, promotion, serum, window }
 
 // Each product's row, as its line, price, basket and start.
 fn rows(festival: Festival, most_units: MostUnits) -> List<Text> {
-  TopUpAudit.of(festival, most_units).lows.map(
-    low => "{low.item().label()} {low.price()} in {low.basket.id} at {low.period.window.start}"
-  )
+  TopUpAudit.of(festival, most_units).lows
+    .map(low => low.cheapest)
+    .map(
+      row => "{row.item().label()} {row.price()} in {row.basket.id} at {row.period.window.start}"
+    )
 }
 
 fn sample(id: Str, product: Product, quantity: Quantity) -> Basket {

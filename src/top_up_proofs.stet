@@ -3,39 +3,41 @@ part of top_up
 
 // The low has the cheapest of its line's periods, and the times of those that are below the floor.
 spec fn is_taken_from(low: Low, periods: [Period]) -> Bool {
-  periods.has(low.period)
+  PricedLine { basket, line, .. } = low.cheapest
+  periods.has(low.cheapest.period)
     and (every period in periods {
-      period.prices.get(low.line) is some(price) and price_of(low) <= price
+      period.prices.get(line) is some(price) and price_of(low.cheapest) <= price
     })
     and are_apart(low.below_floor)
     and every second: Int {
       is_within(second, low.below_floor) == any period in periods {
-        is_during(second, period.window) and is_below_floor(period.prices, low.line, low.basket)
+        is_during(second, period.window) and is_below_floor(period.prices, line, basket)
       }
     }
 }
 
 spec fn are_taken_from(lows: [Low], timeline: Timeline) -> Bool {
   lows.size == timeline.by_line.size and every line, low in lows {
-    low.basket == timeline.basket
-      and low.line == line
+    low.cheapest.basket == timeline.basket
+      and low.cheapest.line == line
       and is_taken_from(low, timeline.by_line[line])
   }
 }
 
 // The low is right if its own basket is the only one.
 spec fn is_own_low(low: Low, promotions: [Promotion]) -> Bool {
-  is_lowest(low.period, low.line, low.basket, promotions)
-    and accounts_for(low, low.basket, low.line, promotions)
+  PricedLine { basket, line, period } = low.cheapest
+  is_lowest(period, line, basket, promotions)
+    and accounts_for(low, basket, line, promotions)
     and are_apart(low.below_floor)
     and every second: Int {
-      if is_within(second, low.below_floor) { can_breach(low.basket, low.line, second, promotions) }
+      if is_within(second, low.below_floor) { can_breach(basket, line, second, promotions) }
     }
 }
 
 spec fn are_lows_in(lows: [Low], basket: Basket, promotions: [Promotion]) -> Bool {
   lows.size == basket.lines.size and every line, low in lows {
-    low.basket == basket and low.line == line and is_own_low(low, promotions)
+    low.cheapest.basket == basket and low.cheapest.line == line and is_own_low(low, promotions)
   }
 }
 
@@ -46,27 +48,27 @@ proof fn taken_lows_are_right(
   span: Window,
 ) {
   require is_right(timeline, promotions, span.start, span.end) and are_taken_from(lows, timeline)
-  claim if rules.holds_promotions(span, promotions) {
-    are_lows_in(lows, timeline.basket, promotions)
-  }
+  claim if holds_promotions(span, promotions) { are_lows_in(lows, timeline.basket, promotions) }
 
-  if not rules.holds_promotions(span, promotions) { return }
+  if not holds_promotions(span, promotions) { return }
   prove every line, low in lows { is_own_low(low, promotions) } by {
     taken_low_is_right(low, timeline.by_line[line], promotions, span)
   }
 }
 
 proof fn taken_low_is_right(low: Low, periods: [Period], promotions: [Promotion], span: Window) {
-  require low.line < low.basket.lines.size and is_taken_from(low, periods)
-  require follows_lowest(periods, low.line, span.start, span.end, low.basket, promotions)
-  require rules.holds_promotions(span, promotions)
+  spec (basket, line) = (low.cheapest.basket, low.cheapest.line)
+
+  require line < basket.lines.size and is_taken_from(low, periods)
+  require follows_lowest(periods, line, span.start, span.end, basket, promotions)
+  require holds_promotions(span, promotions)
+
   claim is_own_low(low, promotions)
 
-  Low { basket, line, .. } = low
   prove every second: Int {
     every picks: [Int] {
       if is_allowed(promotions, picks, second) {
-        price_of(low) <= prices_with(basket, promotions, picks)[line]
+        price_of(low.cheapest) <= prices_with(basket, promotions, picks)[line]
           and if basket.lines[line].product.floor <= basket.lines[line].product.price
               and is_below_floor(prices_with(basket, promotions, picks), line, basket) {
                 is_within(second, low.below_floor)
@@ -92,25 +94,27 @@ proof fn rival_is_no_lower(
   promotions: [Promotion],
   span: Window,
 ) {
-  require low.line < low.basket.lines.size and is_taken_from(low, periods)
-  require follows_lowest(periods, low.line, span.start, span.end, low.basket, promotions)
-  require rules.holds_promotions(span, promotions) and is_allowed(promotions, picks, second)
+  spec (basket, line) = (low.cheapest.basket, low.cheapest.line)
 
-  spec prices = prices_with(low.basket, promotions, picks)
-  spec product = low.basket.lines[low.line].product
-  claim price_of(low) <= prices[low.line]
-  claim if product.floor <= product.price and is_below_floor(prices, low.line, low.basket) {
+  require line < basket.lines.size and is_taken_from(low, periods)
+  require follows_lowest(periods, line, span.start, span.end, basket, promotions)
+  require holds_promotions(span, promotions) and is_allowed(promotions, picks, second)
+
+  spec prices = prices_with(basket, promotions, picks)
+  spec product = basket.lines[line].product
+  claim price_of(low.cheapest) <= prices[line]
+  claim if product.floor <= product.price and is_below_floor(prices, line, basket) {
     is_within(second, low.below_floor)
   }
 
   // Outside the span there's only the list price, which can be had within it too.
   inside = if is_during(second, span) { second } else { span.start }
-  prove is_during(second, span) or prices == list_prices_of(low.basket)
+  prove is_during(second, span) or prices == list_prices_of(basket)
   prove is_allowed(promotions, picks, inside)
   second_has_period(periods, span.start, span.end, inside)
   period = periods.first_where(each => is_during(inside, each.window)) else return
-  prove is_lowest(period, low.line, low.basket, promotions)
-  prove period.prices[low.line] <= prices[low.line]
+  prove is_lowest(period, line, basket, promotions)
+  prove period.prices[line] <= prices[line]
 }
 
 spec fn has_counted_line(
@@ -130,12 +134,8 @@ spec fn has_counted(tally: Tally, basket: Basket) -> Bool {
   }
 }
 
-spec fn has_same_price(a: Low, b: Low) -> Bool {
-  a.basket == b.basket and a.line == b.line and a.period == b.period
-}
-
 spec fn is_merged(low: Low, earlier: Low, later: Low) -> Bool {
-  (has_same_price(low, earlier) or has_same_price(low, later))
+  (low.cheapest == earlier.cheapest or low.cheapest == later.cheapest)
     and are_apart(low.below_floor)
     and every second: Int {
       if is_within(second, low.below_floor) {
@@ -163,12 +163,13 @@ proof fn merging_keeps_counts(
   product: Product,
   promotions: [Promotion],
 ) {
-  require is_for(later, product) and accounts_for(later, later.basket, later.line, promotions)
+  require is_for(later.cheapest, product)
+    and accounts_for(later, later.cheapest.basket, later.cheapest.line, promotions)
   require after.get(product) is some(low)
     and is_as_low(low, later)
     and if before.get(product) is some(earlier) { is_as_low(low, earlier) }
   require every other: Product { other == product or after.get(other) == before.get(other) }
-  claim has_counted_line(after, later.basket, later.line, promotions)
+  claim has_counted_line(after, later.cheapest.basket, later.cheapest.line, promotions)
   claim every basket: Basket {
     every line in 0..basket.lines.size {
       if has_counted_line(before, basket, line, promotions) {
@@ -178,7 +179,7 @@ proof fn merging_keeps_counts(
   }
 
   low = after.get(product) else return
-  lower_accounts_too(low, later, later.basket, later.line, promotions)
+  lower_accounts_too(low, later, later.cheapest.basket, later.cheapest.line, promotions)
 }
 
 proof fn name_is_ignored(tally: Tally, made: Basket, basket: Basket) {
@@ -193,19 +194,19 @@ proof fn breach_is_shown(
   second: Int,
   promotions: [Promotion],
 ) {
-  require basket.lines.get(line) is some(item) and is_for(low, item.product)
+  require basket.lines.get(line) is some(item) and is_for(low.cheapest, item.product)
   require accounts_for(low, basket, line, promotions)
     and can_breach(basket, line, second, promotions)
-  claim price_of(low) < basket.lines[line].product.floor * quantity_of(low)
+  claim price_of(low.cheapest) < basket.lines[line].product.floor * quantity_of(low.cheapest)
 }
 
 proof fn low_shows_breach(low: Low, product: Product, festival: Festival, most_units: Int) {
   require is_low_of(low, product, festival, most_units)
   claim every second: Int {
-    if can_go_below(product, second, festival, most_units) { shows_breach(low) }
+    if can_go_below(product, second, festival, most_units) { shows_breach(low.cheapest) }
   }
 
-  claim low.below_floor.size == 0 or shows_breach(low)
+  claim low.below_floor.size == 0 or shows_breach(low.cheapest)
 
   prove every second: Int {
     every basket: Basket {
@@ -213,7 +214,7 @@ proof fn low_shows_breach(low: Low, product: Product, festival: Festival, most_u
         if is_tried(basket, festival, most_units)
             and item.product == product
             and can_breach(basket, line, second, festival.promotions) {
-          shows_breach(low)
+          shows_breach(low.cheapest)
         }
       }
     }
@@ -233,8 +234,8 @@ proof fn breaches_are_shown(lows: [Low], festival: Festival, most_units: Int) {
     any product in festival.products { is_low_of(low, product, festival, most_units) }
   }
 
-  claim every low in lows { low.below_floor.size == 0 or shows_breach(low) }
-  claim if lists_its_products(festival) and every low in lows { not shows_breach(low) } {
+  claim every low in lows { low.below_floor.size == 0 or shows_breach(low.cheapest) }
+  claim if lists_its_products(festival) and every low in lows { not shows_breach(low.cheapest) } {
     every basket: Basket {
       if is_tried(basket, festival, most_units) { keeps_its_floors(basket, festival.promotions) }
     }
@@ -243,7 +244,7 @@ proof fn breaches_are_shown(lows: [Low], festival: Festival, most_units: Int) {
   prove every low in lows {
     every product in festival.products {
       if is_low_of(low, product, festival, most_units) {
-        shows_breach(low)
+        shows_breach(low.cheapest)
           or (low.below_floor.size == 0
             and every second: Int { not can_go_below(product, second, festival, most_units) })
       }
@@ -269,6 +270,7 @@ proof fn more_baskets_go_as_low(
     if is_tried(basket, festival, fewer) { is_tried(basket, festival, more) }
   }
 
-  picks_give_prices(before.period, before.basket, festival.promotions)
-  prove is_allowed(festival.promotions, before.period.picks, before.period.window.start)
+  PricedLine { basket, period, .. } = before.cheapest
+  picks_give_prices(period, basket, festival.promotions)
+  prove is_allowed(festival.promotions, period.picks, period.window.start)
 }
