@@ -4,8 +4,9 @@ part audit_proofs
 import ./festival { Basket, BestDeal, Festival, Product, Promotion }
 import ./priced_line { PricedLine }
 import ./rules {
-  is_below_floor, is_for, shows_breach, holds_best_deals, holds_promotions, is_allowed, is_valid,
-  is_during, is_in, is_in_any, is_lowest, is_right, is_unbroken, prices_with,
+  are_undercuts_of, can_beat, can_breach, has_breach, has_undercut, has_undercuts_for,
+  holds_best_deals, holds_promotions, is_below_floor, is_during, is_for, is_in, is_lowest, is_right,
+  is_safe, is_true_breach, is_true_undercut, is_unbroken, is_valid, shows_breach, windows_of,
 }
 import ./search { whole_basket }
 import ./timeline { Period, Timeline }
@@ -19,117 +20,6 @@ pub data Audit {
 
 // During the period, its combination makes the basket cheaper than its advertised best deal.
 pub data Undercut { deal: BestDeal, basket: Basket, period: Period }
-
-pub spec fn is_true_breach(breach: PricedLine, promotions: [Promotion]) -> Bool {
-  shows_breach(breach) and is_lowest(breach.period, breach.line, breach.basket, promotions)
-}
-
-// Some combination that's allowed at that second takes the line below its floor.
-pub spec fn can_breach(basket: Basket, line: Int, second: Int, promotions: [Promotion]) -> Bool {
-  any picks: [Int] {
-    is_allowed(promotions, picks, second)
-      and is_below_floor(prices_with(basket, promotions, picks), line, basket)
-  }
-}
-
-pub spec fn has_breach(breaches: [PricedLine], basket: Basket, line: Int, second: Int) -> Bool {
-  any breach in breaches {
-    breach.basket == basket and breach.line == line and is_during(second, breach.period.window)
-  }
-}
-
-pub spec fn is_true_undercut(undercut: Undercut, promotions: [Promotion]) -> Bool {
-  Undercut { deal, basket, period } = undercut
-  basket.id == deal.basket_id
-    and deal.window.start <= period.window.start
-    and period.window.end <= deal.window.end
-    and period.prices.sum() < deal.price
-    and is_lowest(period, whole_basket, basket, promotions)
-}
-
-// The deal is advertised at that second, and some combination that's allowed then costs less.
-pub spec fn can_beat(deal: BestDeal, basket: Basket, second: Int, promotions: [Promotion]) -> Bool {
-  is_during(second, deal.window) and any picks: [Int] {
-    is_allowed(promotions, picks, second)
-      and prices_with(basket, promotions, picks).sum() < deal.price
-  }
-}
-
-pub spec fn has_undercut(undercuts: [Undercut], deal: BestDeal, second: Int) -> Bool {
-  any undercut in undercuts {
-    undercut.deal == deal and is_during(second, undercut.period.window)
-  }
-}
-
-// Each undercut is real, none is missed, and they're in order of their starts.
-pub spec fn are_undercuts_of(undercuts: [Undercut], festival: Festival) -> Bool {
-  (every undercut in undercuts {
-    festival.best_deals.has(undercut.deal)
-      and festival.baskets.has(undercut.basket)
-      and is_true_undercut(undercut, festival.promotions)
-  })
-    and (every deal in festival.best_deals {
-      festival.baskets.find_where(basket => basket.id == deal.basket_id) is some(at)
-        and every second: Int {
-          if can_beat(deal, festival.baskets[at], second, festival.promotions) {
-            has_undercut(undercuts, deal, second)
-          }
-        }
-    })
-    and every i in 1..undercuts.size {
-      undercuts[i - 1].period.window.start <= undercuts[i].period.window.start
-    }
-}
-
-// The undercuts have every best deal that a sample with the product can beat at that second.
-pub spec fn has_undercuts_for(
-  undercuts: [Undercut],
-  product: Product,
-  second: Int,
-  festival: Festival,
-) -> Bool {
-  every basket in festival.baskets {
-    every deal in festival.best_deals {
-      if is_in(product, basket)
-          and deal.basket_id == basket.id
-          and can_beat(deal, basket, second, festival.promotions) {
-        has_undercut(undercuts, deal, second)
-      }
-    }
-  }
-}
-
-// At no second can any of the basket's lines go below its floor.
-pub spec fn keeps_its_floors(basket: Basket, promotions: [Promotion]) -> Bool {
-  every line in 0..basket.lines.size {
-    every second: Int { not can_breach(basket, line, second, promotions) }
-  }
-}
-
-// At no second can a sample basket beat one of its best deals.
-pub spec fn keeps_its_best_deals(festival: Festival) -> Bool {
-  every basket in festival.baskets {
-    every deal in festival.best_deals {
-      every second: Int {
-        deal.basket_id != basket.id or not can_beat(deal, basket, second, festival.promotions)
-      }
-    }
-  }
-}
-
-// The checked baskets have every product, include every sample basket, and can't breach a floor.
-// No best deal can be beaten.
-pub spec fn is_safe(festival: Festival, checked: [Basket]) -> Bool {
-  (every product in festival.products { is_in_any(product, checked) })
-    and (every basket in festival.baskets { checked.has(basket) })
-    and (every basket in checked { keeps_its_floors(basket, festival.promotions) })
-    and keeps_its_best_deals(festival)
-}
-
-spec fn windows_of(festival: Festival) -> [Window] {
-  festival.promotions.map(promotion => promotion.window)
-    + festival.best_deals.map(deal => deal.window)
-}
 
 pub fn span_of(festival: Festival) -> Window {
   claim is_span_of(result, windows_of(festival))

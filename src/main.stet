@@ -4,12 +4,13 @@
 import cli
 import io
 import system
-import ./audit { Audit, is_safe }
+import ./audit { Audit }
 import ./built { MostUnits }
 import ./festival { Festival, Product }
 import ./input { InputError, Source }
 import ./report
-import ./top_up { TopUpAudit, is_safe_to_top_up }
+import ./rules { is_safe, is_safe_to_top_up }
+import ./top_up { TopUpAudit }
 import ./warnings
 
 // Finds the moments when overlapping promotions push a cosmetic's price below its floor.

@@ -2,17 +2,15 @@
 part top_up_proofs
 
 import parallel
-import ./audit {
-  Undercut, are_undercuts_of, can_breach, keeps_its_best_deals, has_undercuts_for, keeps_its_floors,
-  second_has_period,
-}
+import ./audit { Undercut, second_has_period }
 import ./built { MostUnits, is_in_batch }
 import ./festival { Basket, Festival, Line, Product, Promotion }
 import ./priced_line { PricedLine }
 import ./rules {
-  holds_promotions, is_below_floor, is_for, price_of, quantity_of, shows_breach, follows_lowest,
-  is_allowed, is_built, is_valid, is_during, is_in, lists_its_products, is_lowest, is_right,
-  is_tried, list_prices_of, prices_with,
+  accounts_for, are_undercuts_of, can_breach, can_go_below, follows_lowest, has_undercuts_for,
+  holds_promotions, is_allowed, is_as_low, is_below_floor, is_built, is_during, is_for, is_in,
+  is_low_of, is_lowest, is_real, is_right, is_safe_to_top_up, is_tried, is_valid, keeps_its_floors,
+  list_prices_of, lists_its_products, price_of, prices_with, quantity_of, shows_breach,
 }
 import ./timeline { Period, Timeline, picks_give_prices }
 import ./windows { Window, are_apart, is_within }
@@ -25,76 +23,6 @@ pub data TopUpAudit {
 // Where and when a product is cheapest per unit among some baskets, and the times when any of them
 // takes it below its floor.
 pub data Low { cheapest: PricedLine, below_floor: List<Window> }
-
-// Some tried basket can take the product below its floor at that second.
-spec fn can_go_below(product: Product, second: Int, festival: Festival, most_units: Int) -> Bool {
-  any basket: Basket {
-    is_tried(basket, festival, most_units) and any line, item in basket.lines {
-      item.product == product and can_breach(basket, line, second, festival.promotions)
-    }
-  }
-}
-
-// A shopper can get the low's price in a tried basket, by its combination, for all of its period.
-// Its times are in order and apart, and the product can go below its floor at each of their
-// seconds.
-spec fn is_real(low: Low, product: Product, festival: Festival, most_units: Int) -> Bool {
-  PricedLine { basket, line, period } = low.cheapest
-  is_for(low.cheapest, product)
-    and is_tried(basket, festival, most_units)
-    and is_lowest(period, line, basket, festival.promotions)
-    and are_apart(low.below_floor)
-    and every second: Int {
-      if is_within(second, low.below_floor) { can_go_below(product, second, festival, most_units) }
-    }
-}
-
-// At no second does this line cost less per unit than the low, or breach outside the low's times.
-// A list price below the floor is refused as it's read.
-spec fn accounts_for(low: Low, basket: Basket, line: Int, promotions: [Promotion]) -> Bool {
-  item = basket.lines.get(line) else return false
-  (every second: Int {
-    every picks: [Int] {
-      if is_allowed(promotions, picks, second) {
-        price_of(low.cheapest) * item.quantity
-          <= prices_with(basket, promotions, picks)[line] * quantity_of(low.cheapest)
-      }
-    }
-  })
-    and every second: Int {
-      if item.product.floor <= item.product.price and can_breach(basket, line, second, promotions) {
-        is_within(second, low.below_floor)
-      }
-    }
-}
-
-// The low is real, and accounts for the product in every tried basket.
-spec fn is_low_of(low: Low, product: Product, festival: Festival, most_units: Int) -> Bool {
-  is_real(low, product, festival, most_units) and every basket: Basket {
-    every line, item in basket.lines {
-      if is_tried(basket, festival, most_units) and item.product == product {
-        accounts_for(low, basket, line, festival.promotions)
-      }
-    }
-  }
-}
-
-// Its price per unit is no higher than the other's, and its times include the other's.
-spec fn is_as_low(low: Low, other: Low) -> Bool {
-  price_of(low.cheapest) * quantity_of(other.cheapest)
-      <= price_of(other.cheapest) * quantity_of(low.cheapest)
-    and every second: Int {
-      if is_within(second, other.below_floor) { is_within(second, low.below_floor) }
-    }
-}
-
-// At no second can any tried basket breach a floor, or a sample beat one of its best deals. Every
-// product is tried, since one unit alone is a built basket.
-pub spec fn is_safe_to_top_up(festival: Festival, most_units: Int) -> Bool {
-  (every basket: Basket {
-    if is_tried(basket, festival, most_units) { keeps_its_floors(basket, festival.promotions) }
-  }) and keeps_its_best_deals(festival)
-}
 
 pub spec fn TopUpAudit.has_finding(self) -> Bool {
   @undercuts.size > 0 or any low in @lows { shows_breach(low.cheapest) }
