@@ -1,34 +1,21 @@
-// Checks a whole festival against its floors and its advertised best deals.
+// The plain audit, which follows each sample or added basket through the festival.
 part audit_proofs
 
-import ./festival { Basket, BestDeal, Festival, Product, Promotion }
+import ./best_deals { Undercut }
+import ./festival { Festival, Product, Promotion }
 import ./priced_line { PricedLine }
 import ./rules {
-  are_undercuts_of, can_beat, can_breach, has_breach, has_undercut, has_undercuts_for,
-  holds_best_deals, holds_promotions, is_below_floor, is_during, is_for, is_in, is_lowest, is_right,
-  is_safe, is_true_breach, is_true_undercut, is_unbroken, is_valid, shows_breach, windows_of,
+  are_undercuts_of, can_breach, has_breach, has_undercuts_for, holds_promotions, is_below_floor,
+  is_during, is_for, is_in, is_lowest, is_right, is_safe, is_true_breach, is_valid, shows_breach,
+  windows_of,
 }
-import ./search { whole_basket }
-import ./timeline { Period, Timeline }
+import ./timeline { Timeline, second_has_period }
 import ./windows { Window, is_span_of }
 
 pub data Audit {
   timelines: List<Timeline>,
   breaches: List<PricedLine>,  // lines that are below their floors, in order of time
   undercuts: List<Undercut>,   // in order of time
-}
-
-// During the period, its combination makes the basket cheaper than its advertised best deal.
-pub data Undercut { deal: BestDeal, basket: Basket, period: Period }
-
-pub fn span_of(festival: Festival) -> Window {
-  claim is_span_of(result, windows_of(festival))
-  claim holds_promotions(result, festival.promotions)
-  claim holds_best_deals(result, festival.best_deals)
-
-  promotion_windows = festival.promotions.map(promotion => promotion.window)
-  windows.span_of(promotion_windows + festival.best_deals.map(deal => deal.window))
-    else panic("a festival with no promotions is refused as it's read")
 }
 
 pub spec fn Audit.has_finding(self) -> Bool { @breaches.size > 0 or @undercuts.size > 0 }
@@ -73,7 +60,7 @@ pub fn Audit.of(festival: Festival) -> Audit {
   // Likewise for the best deals. Two baskets with the same id are refused as they're read.
   claim are_undercuts_of(result.undercuts, festival)
 
-  span = span_of(festival)
+  span = festival.span()
   baskets = festival.all_baskets()
   timelines = baskets.map(basket => Timeline.of(basket, festival.promotions, span))
   breaches = all_breaches(timelines)
@@ -90,7 +77,8 @@ pub fn Audit.of(festival: Festival) -> Audit {
     breach_is_found(breaches, timelines[i], line, second, festival.promotions, span)
   }
 
-  undercuts = find_undercuts(festival, timelines[..festival.baskets.size], proof_only(span))
+  undercuts =
+    best_deals.find_undercuts(festival, timelines[..festival.baskets.size], proof_only(span))
   Audit { timelines, breaches, undercuts }
 }
 
@@ -162,73 +150,4 @@ fn breaches_in(timeline: Timeline) -> List<PricedLine> {
   }
 
   breaches
-}
-
-// `samples` has the timeline of each sample basket, over the span.
-pub fn find_undercuts(
-  festival: Festival,
-  samples: [Timeline],
-  span: ProofOnly<Window>,
-) -> List<Undercut> {
-  proved require samples.size == festival.baskets.size and every i, timeline in samples {
-    timeline.basket == festival.baskets[i]
-      and is_right(timeline, festival.promotions, span.start, span.end)
-  }
-
-  proved require holds_best_deals(span, festival.best_deals)
-  claim are_undercuts_of(result, festival)
-
-  undercuts = all_undercuts(festival.best_deals, samples)
-  prove every undercut in undercuts {
-    every timeline in samples {
-      if is_cut_from(undercut, timeline) { is_true_undercut(undercut, festival.promotions) }
-    }
-  } by {
-    undercut_is_true(undercut, timeline, festival.promotions, span)
-  }
-
-  prove every deal in festival.best_deals {
-    every at, timeline in samples {
-      every second: Int {
-        if has_undercuts_of(undercuts, deal, timeline)
-            and can_beat(deal, festival.baskets[at], second, festival.promotions) {
-          has_undercut(undercuts, deal, second)
-        }
-      }
-    }
-  } by {
-    undercut_is_found(undercuts, timeline, deal, second, festival.promotions, span)
-  }
-
-  undercuts
-}
-
-fn all_undercuts(deals: [BestDeal], timelines: [Timeline]) -> List<Undercut> {
-  claim every undercut in result {
-    deals.has(undercut.deal) and any timeline in timelines { is_cut_from(undercut, timeline) }
-  }
-
-  claim every deal in deals {
-    timelines.find_where(each => each.basket.id == deal.basket_id) is some(at)
-      and has_undercuts_of(result, deal, timelines[at])
-  }
-
-  deals
-    .flat_map(deal => undercuts_of(deal, timelines))
-    .sorted_by(undercut => undercut.period.window.start)
-}
-
-fn undercuts_of(deal: BestDeal, timelines: [Timeline]) -> List<Undercut> {
-  claim timelines.find_where(each => each.basket.id == deal.basket_id) is some(at)
-    and has_undercuts_of(result, deal, timelines[at])
-    and every undercut in result {
-      undercut.deal == deal and is_cut_from(undercut, timelines[at])
-    }
-
-  timeline = timelines.first_where(each => each.basket.id == deal.basket_id)
-    else panic("a deal for an unknown basket is refused as it's read")
-  timeline.total.filter(period => period.prices.sum() < deal.price).filter_map(period => {
-    window = try period.window.overlap(deal.window)
-    Undercut { deal, basket: timeline.basket, period: Period { ..period, window } }
-  })
 }

@@ -56,6 +56,16 @@ fn basket_of_one(product: Product) -> Basket {
   Basket { id: "{product.id} (in no basket)", lines: [Line { product, quantity: 1 }] }
 }
 
+// From the first start to the last end of any promotion or best deal.
+pub fn Festival.span(self) -> Window {
+  claim windows.is_span_of(result, rules.windows_of(self))
+  claim rules.holds_promotions(result, @promotions) and rules.holds_best_deals(result, @best_deals)
+
+  promotion_windows = @promotions.map(promotion => promotion.window)
+  windows.span_of(promotion_windows + @best_deals.map(deal => deal.window))
+    else panic("a festival with no promotions is refused as it's read")
+}
+
 // The least that all of the line's units may cost together.
 pub fn Line.floor(self) -> Fen { @product.floor * @quantity }
 

@@ -1,7 +1,8 @@
 // Compares the audit with a slow model, which prices every subset of the promotions at every
 // second. The model follows README.md's words, and shares no logic with the program.
 import random
-import ./audit { Audit, Undercut }
+import ./audit { Audit }
+import ./best_deals { Undercut }
 import ./discounts { Discount }
 import ./festival { Basket, BestDeal, Festival, Kind, Line, Product, Promotion }
 import ./priced_line { PricedLine }

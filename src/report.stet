@@ -1,6 +1,7 @@
 // Writes an audit as text.
 import unicode
-import ./audit { Audit, Undercut }
+import ./audit { Audit }
+import ./best_deals { Undercut }
 import ./discounts { Discount, Fen, Offer }
 import ./festival { Basket }
 import ./priced_line { PricedLine }

@@ -1,6 +1,6 @@
 // The terms in which the claims state NOTES.md's rules. They describe the festival as it was read,
 // and call none of the code that they judge. `picks` are positions in its list of promotions.
-import ./audit { Undercut }
+import ./best_deals { Undercut }
 import ./discounts { Offer, prices_after }
 import ./festival { Basket, BestDeal, Festival, Line, Product, Promotion }
 import ./priced_line { PricedLine }

@@ -5,7 +5,7 @@ import ./discounts { Fen, Offer, prices_after }
 import ./festival { Basket, Promotion }
 import ./rules {
   after_all, are_offers_of, follows_lowest, is_allowed, is_during, is_in_order, is_lowest,
-  is_on_offer, is_relevant, is_right, list_prices_of, offer_of, prices_with,
+  is_on_offer, is_relevant, is_right, is_unbroken, list_prices_of, offer_of, prices_with,
 }
 import ./search { Quote, is_genuine, is_permitted, price_for, replay, whole_basket }
 import ./times { Second }

@@ -77,6 +77,15 @@ pub proof fn picks_give_prices(period: Period, basket: Basket, promotions: [Prom
   replay_picked(period.combination, offers, period.picks, list_prices_of(basket))
 }
 
+pub proof fn second_has_period(periods: [Period], start: Int, end: Int, second: Int) {
+  require is_unbroken(periods, start, end) and start <= second < end
+  claim any period in periods { is_during(second, period.window) }
+
+  if second >= periods[0].window.end {
+    second_has_period(periods[1..], periods[0].window.end, end, second)
+  }
+}
+
 // A rival combination as the search sees it: where each of its promotions is in `open`, if it is.
 spec fn places_in(open: [Int], rival: [Int]) -> [Int] {
   claim result.size <= rival.size

@@ -2,9 +2,9 @@
 part top_up_proofs
 
 import parallel
-import ./audit { Undercut, second_has_period }
+import ./best_deals { Undercut }
 import ./built { MostUnits, is_in_batch }
-import ./festival { Basket, Festival, Line, Product, Promotion }
+import ./festival { Basket, Festival, Product, Promotion }
 import ./priced_line { PricedLine }
 import ./rules {
   accounts_for, are_undercuts_of, can_breach, can_go_below, follows_lowest, has_undercuts_for,
@@ -12,7 +12,7 @@ import ./rules {
   is_low_of, is_lowest, is_real, is_right, is_safe_to_top_up, is_tried, is_valid, keeps_its_floors,
   list_prices_of, lists_its_products, price_of, prices_with, quantity_of, shows_breach,
 }
-import ./timeline { Period, Timeline, picks_give_prices }
+import ./timeline { Period, Timeline, picks_give_prices, second_has_period }
 import ./windows { Window, are_apart, is_within }
 
 pub data TopUpAudit {
@@ -49,7 +49,7 @@ pub fn TopUpAudit.of(festival: Festival, most_units: MostUnits) -> TopUpAudit {
 
   claim are_undercuts_of(result.undercuts, festival)
 
-  span = audit.span_of(festival)
+  span = festival.span()
   samples = festival.baskets.map(basket => Timeline.of(basket, festival.promotions, span))
 
   // Among baskets with as many units, this order is their rank, and a tie goes to the first.
@@ -60,7 +60,7 @@ pub fn TopUpAudit.of(festival: Festival, most_units: MostUnits) -> TopUpAudit {
 
   lows = by_margin(festival.products, tally.lows)
   proof breaches_are_shown(lows, festival, most_units)
-  undercuts = audit.find_undercuts(festival, samples, proof_only(span))
+  undercuts = best_deals.find_undercuts(festival, samples, proof_only(span))
   TopUpAudit { lows, undercuts }
 }
 

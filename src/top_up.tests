@@ -1,4 +1,4 @@
-import ./festival { Quantity }
+import ./festival { Line, Quantity }
 import ./samples { mask, promotion, serum, window }
 
 // Each product's row, as its line, price, basket and start.
