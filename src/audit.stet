@@ -1,6 +1,7 @@
 // The plain audit, which follows each sample or added basket through the festival.
 part audit_proofs
 
+import ./any_audit { AnyAudit }
 import ./best_deals { Undercut }
 import ./festival { Festival, Product, Promotion }
 import ./priced_line { PricedLine }
@@ -82,28 +83,29 @@ pub fn Audit.of(festival: Festival) -> Audit {
   Audit { timelines, breaches, undercuts }
 }
 
-pub fn Audit.is_clear(self) -> Bool {
-  claim result == not @has_finding()
+pub Audit is AnyAudit {
+  fn is_clear(self) -> Bool {
+    claim result == not @has_finding()
 
-  @breaches.is_empty() and @undercuts.is_empty()
-}
-
-// The part that concerns the chosen product, or all of it if none is chosen.
-pub fn Audit.narrowed_to(take self, chosen: Product?) -> Audit {
-  claim if chosen is none { result == self }
-
-  // It has all of the product's entries and no others, unchanged and in the same order.
-  claim if chosen is some(wanted) {
-    result.timelines == @timelines.filter(timeline => is_in(wanted, timeline.basket))
-      and result.breaches == @breaches.filter(breach => is_for(breach, wanted))
-      and result.undercuts == @undercuts.filter(undercut => is_in(wanted, undercut.basket))
+    @breaches.is_empty() and @undercuts.is_empty()
   }
 
-  product = chosen else return self
-  Audit {
-    timelines: @timelines.filter(timeline => timeline.basket.holds(product)),
-    breaches: @breaches.filter(breach => breach.is_of(product)),
-    undercuts: @undercuts.filter(undercut => undercut.basket.holds(product)),
+  fn narrowed_to(take self, chosen: Product?) -> Audit {
+    claim if chosen is none { result == self }
+
+    // It has all of the product's entries and no others, unchanged and in the same order.
+    claim if chosen is some(wanted) {
+      result.timelines == @timelines.filter(timeline => is_in(wanted, timeline.basket))
+        and result.breaches == @breaches.filter(breach => is_for(breach, wanted))
+        and result.undercuts == @undercuts.filter(undercut => is_in(wanted, undercut.basket))
+    }
+
+    product = chosen else return self
+    Audit {
+      timelines: @timelines.filter(timeline => timeline.basket.holds(product)),
+      breaches: @breaches.filter(breach => breach.is_of(product)),
+      undercuts: @undercuts.filter(undercut => undercut.basket.holds(product)),
+    }
   }
 }
 

@@ -4,6 +4,7 @@
 import cli
 import io
 import system
+import ./any_audit { AnyAudit }
 import ./audit { Audit }
 import ./built { MostUnits }
 import ./festival { Festival, Product }
@@ -26,6 +27,7 @@ Options is cli.Cli {
   files as "FILE", top_up as "--top-up N", product as "--product ID"
 }
 
+const all_clear: u8 = 0
 const found_problems: u8 = 1
 const bad_input: u8 = 2
 const lost_output: u8 = 3
@@ -48,6 +50,22 @@ fn explain_exit_code(product: Product) {
     "overlaps: nothing was found for \"{product.id}\", but the full report has findings: "
       + "run without --product to see them"
   )
+}
+
+// Prints the chosen product's part of the audit, and returns the exit code.
+fn conclude<A: AnyAudit>(take full: A, chosen: Product?, text_of: fn(A) -> Text) -> u8 {
+  // The exit code speaks for every product, so the audit is judged before it's narrowed.
+  exit_code = if full.is_clear() { all_clear } else { found_problems }
+  shown = full.narrowed_to(chosen)
+  io.write_stdout(text_of(shown)) catch e {
+    return io.report(lost_output, "overlaps: the report is incomplete: {e}")
+  }
+
+  if exit_code == found_problems and shown.is_clear() and chosen is some(product) {
+    explain_exit_code(product)
+  }
+
+  exit_code
 }
 
 // The part of the audit that's shown has no finding.
@@ -135,26 +153,11 @@ fn main() -> u8 {
     return refuse(e)
   }
 
-  // Exit code 0 speaks for every product, so the audit is judged before it's narrowed.
-  (is_clear, looks_clear, text) = if options.top_up is some(most_units) {
+  if options.top_up is some(most_units) {
     warn(warnings.of_top_ups(festival, most_units))
-    findings = TopUpAudit.of(festival, most_units)
-    is_all_clear = findings.is_clear()
-    shown = findings.narrowed_to(chosen)
-    (is_all_clear, shown.is_clear(), report.top_up_text(shown))
+    conclude(TopUpAudit.of(festival, most_units), chosen, shown => report.top_up_text(shown))
   } else {
     warn(warnings.of(festival))
-    findings = Audit.of(festival)
-    is_all_clear = findings.is_clear()
-    shown = findings.narrowed_to(chosen)
-    (is_all_clear, shown.is_clear(), report.text(shown))
+    conclude(Audit.of(festival), chosen, shown => report.text(shown))
   }
-
-  io.write_stdout(text) catch e {
-    return io.report(lost_output, "overlaps: the report is incomplete: {e}")
-  }
-
-  if is_clear { return 0 }
-  if looks_clear and chosen is some(product) { explain_exit_code(product) }
-  found_problems
 }

@@ -2,6 +2,7 @@
 part top_up_proofs
 
 import parallel
+import ./any_audit { AnyAudit }
 import ./best_deals { Undercut }
 import ./built { MostUnits, is_in_batch }
 import ./festival { Basket, Festival, Product, Promotion }
@@ -96,26 +97,27 @@ pub proof fn more_units_lose_nothing(festival: Festival, fewer: MostUnits, more:
   }
 }
 
-pub fn TopUpAudit.is_clear(self) -> Bool {
-  claim result == not @has_finding()
+pub TopUpAudit is AnyAudit {
+  fn is_clear(self) -> Bool {
+    claim result == not @has_finding()
 
-  not @lows.any(low => low.cheapest.is_breach()) and @undercuts.is_empty()
-}
-
-// The part that concerns the chosen product, or all of it if none is chosen.
-pub fn TopUpAudit.narrowed_to(take self, chosen: Product?) -> TopUpAudit {
-  claim if chosen is none { result == self }
-
-  // It has all of the product's entries and no others, unchanged and in the same order.
-  claim if chosen is some(wanted) {
-    result.lows == @lows.filter(low => is_for(low.cheapest, wanted))
-      and result.undercuts == @undercuts.filter(undercut => is_in(wanted, undercut.basket))
+    not @lows.any(low => low.cheapest.is_breach()) and @undercuts.is_empty()
   }
 
-  product = chosen else return self
-  TopUpAudit {
-    lows: @lows.filter(low => low.cheapest.is_of(product)),
-    undercuts: @undercuts.filter(undercut => undercut.basket.holds(product)),
+  fn narrowed_to(take self, chosen: Product?) -> TopUpAudit {
+    claim if chosen is none { result == self }
+
+    // It has all of the product's entries and no others, unchanged and in the same order.
+    claim if chosen is some(wanted) {
+      result.lows == @lows.filter(low => is_for(low.cheapest, wanted))
+        and result.undercuts == @undercuts.filter(undercut => is_in(wanted, undercut.basket))
+    }
+
+    product = chosen else return self
+    TopUpAudit {
+      lows: @lows.filter(low => low.cheapest.is_of(product)),
+      undercuts: @undercuts.filter(undercut => undercut.basket.holds(product)),
+    }
   }
 }
 
