@@ -21,6 +21,21 @@ pub table TimeError | message: Str {
   no_such_time      | "isn't on the calendar"
 }
 
+// How much of a time comes before its offset. A timestamp has a T or seconds.
+type Form = date_alone | hours_and_minutes | timestamp
+
+// A time of day as it's written, before an ending is moved.
+data Reading { seconds: Int, form: Form }
+
+// The seconds since midnight that a time means, and the text that's left for its offset.
+data TimeOfDay { seconds: Int, form: Form, rest: Str }
+
+type Sign = plus | minus
+
+// An offset without its sign, and the ways to write one that a schedule has other uses for.
+data Distance { seconds: Int, spelling: Spelling }
+type Spelling = one_to_seven | four_digits | other
+
 const minute = 60
 const hour = 60 * minute
 const day = 24 * hour
@@ -28,41 +43,28 @@ const beijing_offset = 8 * hour
 const widest_offset = 14 * hour  // No time zone is further from UTC.
 
 const date_formats: [Str; 4] = ["%Y-%m-%d", "%Y/%m/%d", "%Y.%m.%d", "%Y年%m月%d日"]
-const clock_formats: [Str; 2] = ["%H:%M:%S", "%H:%M"]
+const clock_formats: [(Str, Form); 2] = [("%H:%M:%S", :timestamp), ("%H:%M", :hours_and_minutes)]
 const digits = ascii_set("0123456789")
 const clock_characters = ascii_set("0123456789:")
 
-// Reads a date, then a time of day if there is one, and then an offset if there is one.
+// Reads a date, then a time of day if there is one, and then an offset if there is one. The first
+// of those that's wrong decides the message.
 pub fn parse(text: Str, edge: Edge) -> Second {
   // An ending with 59 seconds covers that second, and none of the next minute. No other time of day
   // is moved.
   claim if succeeds {
     read_clock never called
       or (last read_date(_) returned date
-        and last read_clock(_) returned seconds
-        and last read_offset(_) returned east
-        and result == date.0 + seconds - east + Int(edge == :end and seconds % 60 == 59))
+        and last read_clock(_) returned clock
+        and last read_offset(_, _) returned east
+        and result
+          == date.0 + clock.seconds - east + Int(edge == :end and clock.seconds % 60 == 59))
   }
 
   normalized = spaces.normalize(text)
   (midnight, after_date) = read_date(normalized.trim())
-  (clock, ending) = split_clock(after_date)
-  since_midnight = match (clock, edge) {
-    (some(written), :start) => read_clock(written)
-    (some(written), :end) => closing_time(read_clock(written))
-    (none, :start) => 0
-    (none, :end) => day
-  }
-
-  offset = read_offset(ending.trim())
-  is_timestamp = after_date.starts_with("T") or (clock else "").count(":") == 2
-  if has_other_meaning(ending.trim(), clock is none, is_timestamp) { fail TimeError.unclear_offset }
-  midnight + since_midnight - offset
-}
-
-// Teams write 23:59:59 for the last second of a sale, so it stops as the next minute begins.
-fn closing_time(since_midnight: Int) -> Int {
-  if since_midnight % minute == 59 { since_midnight + 1 } else { since_midnight }
+  time_of_day = read_time_of_day(after_date, edge)
+  midnight + time_of_day.seconds - read_offset(time_of_day.rest.trim(), time_of_day.form)
 }
 
 // Returns the start of the date as if it were in UTC, and the text after it.
@@ -86,61 +88,96 @@ fn read_date(text: Str) -> (Second, Str) {
   fail TimeError.bad_date
 }
 
-// Splits what follows a date into its time of day, if it has one, and the rest.
-fn split_clock(after_date: Str) -> (Str?, Str) {
-  rest = after_date.strip_prefix("T") else after_date.trim()
-  size = rest.bytes.skip(0, clock_characters)
-  if size == 0 { (none, after_date) } else { (rest[..size], rest[size..]) }
+// A date alone starts at 00:00 and ends at 24:00.
+fn read_time_of_day(after_date: Str, edge: Edge) -> TimeOfDay {
+  after_t = after_date.strip_prefix("T")
+  text = after_t else after_date.trim()
+  size = text.bytes.skip(0, clock_characters)
+  if size == 0 {
+    seconds = if edge == :end { day } else { 0 }
+    return TimeOfDay { seconds, form: :date_alone, rest: after_date }
+  }
+
+  clock = read_clock(text[..size])
+  TimeOfDay {
+    seconds: if edge == :end { closing_time(clock.seconds) } else { clock.seconds },
+    form: if after_t is none { clock.form } else { :timestamp },
+    rest: text[size..],
+  }
 }
 
-// Returns the seconds since midnight.
-fn read_clock(text: Str) -> Int {
-  if text == "24:00" or text == "24:00:00" { return day }
+// Teams write 23:59:59 for the last second of a sale, so it stops as the next minute begins.
+fn closing_time(since_midnight: Int) -> Int {
+  if since_midnight % minute == 59 { since_midnight + 1 } else { since_midnight }
+}
+
+fn read_clock(text: Str) -> Reading {
+  if text == "24:00" { return Reading { seconds: day, form: :hours_and_minutes } }
+  if text == "24:00:00" { return Reading { seconds: day, form: :timestamp } }
 
   // strptime would read 20:3 as 20:03, though it's as likely to be 20:30 cut short.
   (_, some(after_hour)) = text.cut(':') else fail TimeError.bad_clock
   if after_hour.split(':').any(part => part.size != 2) { fail TimeError.bad_clock }
 
-  for format in clock_formats {
+  for (format, form) in clock_formats {
     scanned = Libc.strptime(text, format) else continue
-    if scanned.size == text.size { return exact_seconds(scanned.fields) }
+    if scanned.size == text.size {
+      return Reading { seconds: exact_seconds(scanned.fields), form }
+    }
   }
 
   fail TimeError.bad_clock
 }
 
 // Returns the seconds east of UTC. Names such as CST are refused, since they mean several zones.
-fn read_offset(text: Str) -> Int {
+fn read_offset(text: Str, after: Form) -> Int {
   if text.is_empty() { return beijing_offset }
   if text == "Z" or text == "UTC" or text == "GMT" { return 0 }
 
-  signed = text.strip_prefix("UTC") else text.strip_prefix("GMT") else text
-  if signed.strip_prefix("+") is some(east) { return read_distance(east) }
-  -read_distance(signed.strip_prefix("-") else fail TimeError.bad_offset)
+  after_name = text.strip_prefix("UTC") else text.strip_prefix("GMT")
+  (sign, unsigned) = read_sign(after_name else text)
+
+  // The order decides the message: only a valid offset can be unclear. So 20:00-22:00 ends with
+  // no offset at all, while 20:00-02:00 may be a range.
+  distance = read_distance(unsigned)
+  if after_name is none and has_other_meaning(after, sign, distance.spelling) {
+    fail TimeError.unclear_offset
+  }
+
+  if sign == :plus { distance.seconds } else { -distance.seconds }
 }
 
-// In a schedule, 02:00+2 is two days later, and 20:00-02:00, 11日 -12 and 11-10 -1112 are ranges.
-// But -0200 is no end of a range of hours, and nor is what follows a timestamp, with its T or its
-// seconds. +8 is left as an offset, since it's Beijing's own.
-fn has_other_meaning(offset: Str, is_date_alone: Bool, is_timestamp: Bool) -> Bool {
-  if offset.bytes is ['+', '1'..='7'] { return true }
-  distance = offset.strip_prefix("-") else return false
-  is_date_alone or (not is_timestamp and distance.bytes.skip(0, digits) != 4)
+// Whether a schedule could mean something else by an offset with no UTC or GMT before it.
+table has_other_meaning(after: Form, sign: Sign, spelling: Spelling) -> Bool {
+  _                  | :plus  | :one_to_seven => true   // 02:00+2 is two days later.
+  _                  | :plus  | _             => false  // That includes +8, which is Beijing's own.
+  :date_alone        | :minus | _             => true   // 11日 -12 and 11-10 -1112 are ranges.
+  :hours_and_minutes | :minus | :four_digits  => false  // No range of hours is 20:00-0200.
+  :hours_and_minutes | :minus | _             => true   // 20:00-02:00 and 20:00-2 are ranges.
+  :timestamp         | :minus | _             => false
+}
+
+// Returns the sign, and the text after it.
+fn read_sign(text: Str) -> (Sign, Str) {
+  if text.strip_prefix("+") is some(rest) { return (:plus, rest) }
+  (:minus, text.strip_prefix("-") else fail TimeError.bad_offset)
 }
 
 // Reads an offset without its sign, as in 8, 08, 0800 or 08:00.
-fn read_distance(text: Str) -> Int {
-  (hours_text, minutes_text) = match text.bytes.cut(':') {
-    (before, some(after)) => (before, after)
-    (whole, none) => if whole.size == 4 { (whole[..2], whole[2..]) } else { (whole, "00".bytes) }
+fn read_distance(text: Str) -> Distance {
+  (hours_text, minutes_text, spelling) = match text.bytes.cut(':') {
+    (before, some(after)) => (before, after, Spelling.other)
+    (whole, none) if whole.size == 4 => (whole[..2], whole[2..], Spelling.four_digits)
+    (whole, none) if whole is ['1'..='7'] => (whole, "00".bytes, Spelling.one_to_seven)
+    (whole, none) => (whole, "00".bytes, Spelling.other)
   }
 
   if hours_text.size > 2 or minutes_text.size != 2 { fail TimeError.bad_offset }
   hours = hours_text.parse_digits(10) else fail TimeError.bad_offset
   minutes = minutes_text.parse_digits(10) else fail TimeError.bad_offset
-  distance = Int(hours) * hour + Int(minutes) * minute
-  if minutes >= 60 or distance > widest_offset { fail TimeError.bad_offset }
-  distance
+  seconds = Int(hours) * hour + Int(minutes) * minute
+  if minutes >= 60 or seconds > widest_offset { fail TimeError.bad_offset }
+  Distance { seconds, spelling }
 }
 
 // Calls timegm, and fails if it had to move the time, as for 31 November or a 60th second.
