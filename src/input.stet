@@ -18,7 +18,7 @@ type PositiveYuan = Decimal(2) where it > 0, "must be above 0"
 
 type Percent = Decimal(2)
   where 0 <= it <= 100, "must be from 0 to 100",
-    it == 0 or it >= 1, "looks like a fraction: write 25 for 25%"
+    not is_fraction(F64(it)), "looks like a fraction: write 25 for 25%"
 
 data FileJson is Json {
   products: List<ProductJson> = [],
@@ -58,6 +58,9 @@ data GroupUse { spelling: Text, promotion_id: Text }
 fn is_printable_name(name: Str) -> Bool {
   not name.is_blank() and not name.char_list().any(c => c.is_unsafe_to_print())
 }
+
+// A spreadsheet exports 25% as 0.25, and 12.5% as 0.125.
+fn is_fraction(percent: F64) -> Bool { 0.0 < percent < 1.0 }
 
 // A file may name a product or a basket from any other file, whether that comes before it or after.
 // With `top_up`, baskets will be built, so the files needn't have any.
@@ -107,21 +110,27 @@ fn problem(message: Str) -> InputError { InputError { message } }
 
 fn decode(source: Source) -> FileJson {
   json.decode_strict<FileJson>(source.contents) catch e {
-    if is_about_fraction(e, source.contents) {
-      fail problem("{source.name}: \"{e.path}\": looks like a fraction: write 25 for 25%")
+    // 0.125 is refused for its third decimal before Percent's rules see it, but needs their advice.
+    if refused_percent(e, source.contents) is some(percent) and is_fraction(percent) {
+      fail problem("{source.name}: \"{e.path}\": {fraction_advice()}")
     }
 
     fail problem("{source.name}: {e}")
   }
 }
 
-// A spreadsheet exports 12.5% as 0.125. That's refused for its third decimal before Percent's rules
-// see it, but needs the same advice as 0.25.
-fn is_about_fraction(error: json.Error, contents: [u8]) -> Bool {
-  if not error.path.ends_with(".discount.percent_off") { return false }
-  rest = contents[(error.offset else return false)..]
+// The percentage that the error is about, if any. An error only has its value's place in the file.
+fn refused_percent(error: json.Error, contents: [u8]) -> F64? {
+  if not error.path.ends_with(".discount.percent_off") { return none }
+  rest = contents[(try error.offset)..]
   size = rest.find_where(byte => byte is ',' | '}') else rest.size
-  rest[..size].trim().trim_chars("\"").to_float() is some(number) and 0.0 < number < 1.0
+  rest[..size].trim().trim_chars("\"").to_float()
+}
+
+// A type's message can't be a constant, so this asks Percent what it says of a fraction.
+fn fraction_advice() -> LogLine {
+  _ = json.decode<Percent>("0.25") catch e { return e.reason }
+  panic("Percent refuses a fraction")
 }
 
 // Says which entry of which file a failure is about.

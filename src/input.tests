@@ -78,6 +78,11 @@ test "any percentage that's exported as a fraction is refused" (points: PartialP
   expect refusal_of_percent(number) == fraction_refusal
 }
 
+test "a fraction is found though it or its key is written with escapes" {
+  expect refusal_with(`"off_each": 30`, `"percent_\u006fff": 0.25`).ends_with(fraction_refusal)
+  expect refusal_of_percent(`"\u0030.25"`) == fraction_refusal
+}
+
 test "a fraction is found after a byte order mark, and before a second mistake" {
   discount = `"percent_off": 0.125` + each("", `, "off_total": 5`)
   file = each("", "\u{feff}") + sale.replace(`"off_each": 30`, discount)

@@ -1,4 +1,5 @@
 // Writes an audit as text.
+import decimal
 import unicode
 import ./audit { Audit }
 import ./best_deals { Undercut }
@@ -10,8 +11,6 @@ import ./timeline { Period, Timeline }
 import ./times
 import ./top_up { Low, TopUpAudit }
 import ./windows { Window }
-
-type Percent = Decimal(2)
 
 pub fn text(audit: Audit) -> Text {
   proved require every breach in audit.breaches { is_reproducible(breach.period, breach.basket) }
@@ -184,7 +183,7 @@ fn terms_text(offer: Offer) -> Text {
 
 fn discount_text(discount: Discount) -> Text {
   match discount {
-    :percent_off(points) => "{Percent.units(points).text().without_trailing_zeros()}% off"
+    :percent_off(points) => "{decimal.text(points, 2).without_trailing_zeros()}% off"
     :off_each(amount) => "{yuan(amount)} off each"
     :price_each(amount) => "{yuan(amount)} each"
     :off_total(amount) => "{yuan(amount)} off"
