@@ -21,8 +21,6 @@ None.
 - A line breaches if it costs less than its floor times its quantity, once its share of any basket-wide coupon is taken off. Matching a floor, or a best deal's price, is allowed.
 - A best deal that's above the list price is beaten by the list price.
 - If a sample has the name of an added or built basket, such as `mask (in no basket)`, both are checked, and a best deal means the sample.
-- An exclusive group holds for the whole basket, even if its promotions cover different products.
-- A presale has one window, which is when its price can be had. Deposits aren't followed from an earlier window.
 
 ### The report
 - Timelines run from the first start to the last end of any promotion or best deal.
